@@ -1,0 +1,18 @@
+# Notes
+
+## Open questions
+- **What counts as an unintended coil?** The spec doesn't say whether one skater's own coil may also
+  reach its neighbor. Here it may not, since that tugs the wrong figure too.
+- **What if slowing down doesn't help?** Two routes can pass so close that no coil can pull one
+  skater without the other. Here that dance is refused, with the names and the time. It isn't
+  rerouted.
+- **What are the real pond's numbers?** The spec gives no hardware. The pull of a coil, the drag of
+  the ice and the tick of 20 ms are made up, and have to be measured before a table drives real coils.
+
+## Rules that must always hold
+1. No skater is tugged by a coil that wasn't meant for it.
+2. No pulse powers more coils than the supply allows, counting the unwanted crossings.
+3. A crowded passage slows everyone alike. Nobody loses a tug, and partners stay in step.
+4. Skaters never bump into each other.
+5. The dance ends exactly as it began, so it can repeat all day.
+6. The animation shows what the pulse table really does.
