@@ -1,0 +1,104 @@
+// Finds the coils that could reach each skater at some moment of the coming tick.
+import ./coils { Coil, CoilSet, has_line, line_mask, max_side }
+import ./geometry { Length, Lines, Point, unit }
+import ./ice { Skater, max_tug }
+import ./pond { Reach }
+
+// A rectangle, including its edges.
+pub data Area { low: Point, high: Point }
+
+// Returns all that a skater can cover in a tick, however long it runs. The skater only moves toward
+// its resting place, and its one tug moves that by at most max_tug.
+pub fn Area.swept_by(skater: Skater) -> Area {
+  Skater { position, rest } = skater
+  Area {
+    low: Point { x: min(position.x, rest.x - max_tug), y: min(position.y, rest.y - max_tug) },
+    high: Point { x: max(position.x, rest.x + max_tug), y: max(position.y, rest.y + max_tug) },
+  }
+}
+
+pub fn Area.holds(self, point: Point) -> Bool {
+  @low.x <= point.x <= @high.x and @low.y <= point.y <= @high.y
+}
+
+// Returns the columns of one row whose coils reach into the area.
+fn Area.columns_in_reach(self, row: Int, reach: Reach) -> u64 {
+  require 0 <= row < max_side
+  claim every column in 0..max_side {
+    has_line(result, column) == reaches(Coil { column, row }, self, reach)
+  }
+
+  columns = Lines.near(@low.x, @high.x, reach)
+  var mask = u64(0)
+  for column in columns.first..columns.end {
+    if reaches(Coil { column, row }, self, reach) { mask |= line_mask(column) }
+  }
+
+  mask
+}
+
+fn reaches(coil: Coil, area: Area, reach: Reach) -> Bool {
+  across = gap(coil.column * unit, area.low.x, area.high.x)
+  down = gap(coil.row * unit, area.low.y, area.high.y)
+  across * across + down * down < reach * reach
+}
+
+fn gap(at: Length, low: Length, high: Length) -> Int { max(max(low - at, at - high), 0) }
+
+pub data Zones {
+  guarded: CoilSet = CoilSet {},    // These could reach a skater, so no crossing may power them.
+  contested: CoilSet = CoilSet {},  // These could reach two skaters, so neither may use them.
+}
+
+pub fn Zones.of(areas: [Area], reach: Reach) -> Zones {
+  claim every coil: Coil {
+    result.guarded.has(coil) == (areas.count(area => reaches(coil, area, reach)) >= 1)
+  }
+
+  claim every coil: Coil {
+    result.contested.has(coil) == (areas.count(area => reaches(coil, area, reach)) >= 2)
+  }
+
+  var zones = Zones {}
+  for area in areas { zones.add(area, reach) }
+  zones
+}
+
+fn Zones.add(edit self, area: Area, reach: Reach) {
+  claim every coil: Coil {
+    @guarded.has(coil) == ((old @guarded).has(coil) or reaches(coil, area, reach))
+  }
+
+  claim every coil: Coil {
+    @contested.has(coil)
+      == ((old @contested).has(coil) or ((old @guarded).has(coil) and reaches(coil, area, reach)))
+  }
+
+  rows = Lines.near(area.low.y, area.high.y, reach)
+  prove every coil: Coil {
+    if reaches(coil, area, reach) { rows.first <= coil.row < rows.end }
+  }
+
+  for row in rows.first..rows.end {
+    columns = area.columns_in_reach(row, reach)
+    @contested.rows[row] |= @guarded.rows[row] & columns
+    @guarded.rows[row] |= columns
+  }
+}
+
+// Wherever a skater is in its area, any coil that it can feel is one that reaches the area.
+pub proof fn no_coil_is_missed(area: Area, position: Point, coil: Coil, reach: Reach) {
+  require area.holds(position), position.is_within(reach, Point.of_coil(coil))
+  claim reaches(coil, area, reach)
+
+  square_is_smaller(
+    gap(coil.column * unit, area.low.x, area.high.x),
+    position.x - coil.column * unit,
+  )
+  square_is_smaller(gap(coil.row * unit, area.low.y, area.high.y), position.y - coil.row * unit)
+}
+
+proof fn square_is_smaller(small: Int, large: Int) {
+  require 0 <= small <= max(large, -large)
+  claim small * small <= large * large
+}
