@@ -1,0 +1,66 @@
+// A closed, smooth path through timed waypoints: a Catmull-Rom spline, in fixed point.
+import ./geometry { Fraction, Point, unit }
+
+// Milliseconds on the dance's own clock, which falls behind real time when the dance slows.
+pub type Time = Int where 0 <= it <= max_time
+pub const max_time = 24 * 60 * 60 * 1000
+
+pub fn seconds_text(ms: Int) -> Text { "{ms / 1000}.{(ms % 1000 / 10).zero_pad(2)} s" }
+
+pub data Waypoint { time: Time, place: Point }
+
+// The cubic Bézier curve from one waypoint to the next.
+type Curve { start: Time, duration: Time, points: [Point; 4] }
+
+pub type Route { pub readonly lap: Time, curves: List<Curve> }
+
+// The last waypoint leads back to the first, which is reached again after `lap`.
+pub fn Route.new(waypoints: [Waypoint], lap: Time) -> Route {
+  require waypoints.size > 0, waypoints[0].time == 0, waypoints[waypoints.size - 1].time < lap
+  require every i in 1..waypoints.size { waypoints[i - 1].time < waypoints[i].time }
+
+  curves = List.filled_by(waypoints.size, i => {
+    next = (i + 1) % waypoints.size
+    duration = time_to_next(waypoints, i, lap)
+    from = waypoints[i].place
+    to = waypoints[next].place
+    leaving = from.plus(handle(waypoints, i, lap, duration))
+    arriving = to.minus(handle(waypoints, next, lap, duration))
+    Curve { start: waypoints[i].time, duration, points: [from, leaving, arriving, to] }
+  })
+
+  Route { lap, curves }
+}
+
+// Returns the place at any time from 0 on, going around as many laps as that takes.
+pub fn Route.at(self, time: Int) -> Point {
+  require time >= 0
+
+  in_lap = time % @lap
+  curve = @curves[@curves.partition_point(each => each.start <= in_lap) - 1]
+  curve.at((in_lap - curve.start) * unit / curve.duration)
+}
+
+fn Curve.at(self, done: Fraction) -> Point {
+  [a, b, c, d] = @points
+  middle = b.toward(c, done)
+  a.toward(b, done).toward(middle, done).toward(middle.toward(c.toward(d, done), done), done)
+}
+
+fn time_to_next(waypoints: [Waypoint], i: Int, lap: Time) -> Time {
+  (if i + 1 < waypoints.size { waypoints[i + 1].time } else { lap }) - waypoints[i].time
+}
+
+// Returns how far the velocity at a waypoint would carry a skater in a third of `duration`.
+fn handle(waypoints: [Waypoint], i: Int, lap: Time, duration: Time) -> Point {
+  previous = (i + waypoints.size - 1) % waypoints.size
+  before = waypoints[previous].place
+  after = waypoints[(i + 1) % waypoints.size].place
+
+  // The same place twice is a pause, so the skater has to arrive and leave at a standstill.
+  if waypoints[i].place == before or waypoints[i].place == after { return Point {} }
+
+  span = time_to_next(waypoints, previous, lap) + time_to_next(waypoints, i, lap)
+  across = after.minus(before)
+  Point { x: across.x * duration / (3 * span), y: across.y * duration / (3 * span) }
+}
