@@ -1,0 +1,25 @@
+// What a world builder asks for: a pond, and skaters with routes on one shared clock.
+import ./coils { Coil }
+import ./geometry { Point, unit }
+import ./pond { Pond }
+import ./route { Route, Time }
+
+pub type Coat = red | orange | yellow | green | blue | purple | pink | black
+
+// A dancer follows its route `ahead` of the clock, and moved by `shift`.
+pub data Dancer { name: Text, coat: Coat, route: Frozen<Route>, ahead: Time, shift: Point }
+
+// Every route's lap divides the length, so they all close together.
+pub data Dance { pond: Pond, dancers: List<Dancer>, length: Time }
+
+// Returns where the dancer should be at a time on the dance's clock.
+pub fn Dancer.mark(self, time: Int) -> Point { @route.at(time + @ahead).plus(@shift) }
+
+// Returns the coil that the dancer starts and ends on, which is the nearest to its first mark.
+pub fn Dancer.home(self, pond: Pond) -> Coil {
+  start = @mark(0)
+  Coil {
+    column: (start.x + unit / 2).floor_div(unit).clamp(0, pond.columns - 1),
+    row: (start.y + unit / 2).floor_div(unit).clamp(0, pond.rows - 1),
+  }
+}

@@ -1,0 +1,87 @@
+import ./coils { Coil }
+
+const pair = """
+  # Two partners.
+  pond 12 8 supply 4 reach 1.75 slots 3
+  skater Ada red line
+  skater Ben blue line ahead 2 shift -0.25 3.5
+
+  route line 4   # There and back.
+    at 0 1 1
+    at 2 9 1
+  """
+
+test "a whole file" {
+  parsed = parse(pair)
+  expect parsed.pond == Pond { columns: 12, rows: 8, supply: 4, reach: 7 * unit / 4, slots: 3 }
+  expect parsed.length == 4000
+  expect parsed.dancers.map(dancer => "{dancer.name} {dancer.coat.name}") == ["Ada red", "Ben blue"]
+  expect parsed.dancers[0].mark(2000) == Point { x: 9 * unit, y: unit }
+  expect parsed.dancers[1].mark(2000) == Point { x: 3 * unit / 4, y: 9 * unit / 2 }
+  expect parsed.dancers[1].home(parsed.pond) == Coil { column: 9, row: 5 }
+}
+
+const head = "pond 9 9 supply 1\nroute r 6\nat 0 1 1\n"
+
+test "the defaults, and a file from Windows" {
+  parsed = parse("\u{feff}{head}skater A red r\n".replace("\n", "\r\n"))
+  expect parsed.pond.reach == 3 * unit / 2 and parsed.pond.slots == 4
+}
+
+test "the dance is as long as the longest lap that's skated" {
+  routes = "{head}route short 2\nat 0 5 5\nroute unused 7\nat 0 5 5\n"
+  expect parse("{routes}skater A red short\nskater B red r").length == 6000
+}
+
+fn complaint(text: Str) -> Text {
+  _ = parse(text) catch mistake { return "{mistake.line}: {mistake.message}" }
+  "none"
+}
+
+test "mistakes in the pond" {
+  expect complaint("# nothing") == "1: the file is empty"
+  expect complaint("\nroute r 1") == "2: the first line has to be: pond COLUMNS ROWS supply COILS"
+  expect complaint("pond 65 9") == "1: a pond has from 2 to 64 columns"
+  expect complaint("pond 9 1") == "1: a pond has from 2 to 64 rows"
+  expect complaint("pond 9 9") == "1: expected supply, and how many coils it can feed"
+  expect complaint("pond 9 9 supply 0") == "1: the supply has to be 1 or more"
+  expect complaint("pond 9 9 supply 1.5") == "1: the supply has to be a whole number, not 1.5"
+  expect complaint("pond 9 9 supply 1 reach 1") == "1: the reach has to be from 1.25 to 4"
+  expect complaint("pond 9 9 supply 1 slots 0") == "1: the slots have to be from 1 to 64"
+  expect complaint("pond 9 9 supply 1 tempo 2") == "1: didn't expect tempo here"
+  expect complaint(head) == "1: the pond has no skaters"
+}
+
+test "mistakes in a route" {
+  expect complaint("{head}route r 2") == "4: there's already a route called r"
+  expect complaint("{head}route s 0\nskater A red r") == "4: route s has no waypoints"
+  expect complaint("{head}route s 86401") == "4: a time has to be from 0 to 86400 seconds"
+  expect complaint("{head}route s 2\nat 1 1 1") == "5: a route's first waypoint has to be at 0"
+  expect complaint("{head}at 0 2 2") == "4: a waypoint has to be later than the one before"
+  expect complaint("{head}at 6 2 2") == "4: a waypoint has to come before the lap ends"
+  expect complaint("{head}at 1 8.001 2") == "4: this waypoint is off the pond"
+  expect complaint("{head}at 1 2 1e15") == "4: y is larger than any pond"
+  expect complaint("{head}at 1 2") == "4: expected y"
+  expect complaint("{head}at 1 two 2")
+    == "4: x has to be a number with up to three decimal places, not two"
+  expect complaint("{head}skater A red r\nat 1 2 2") == "5: a waypoint has to follow a route line"
+  expect complaint("{head}spin") == "4: expected route, at or skater, but found spin"
+}
+
+test "mistakes in a skater" {
+  expect complaint("{head}skater A red s") == "4: there's no route called s"
+  expect complaint("{head}skater A mauve r").starts_with("4: the colors are red, orange, ")
+  expect complaint("{head}skater A red r\nskater A red r") == "5: there's already a skater called A"
+  expect complaint("{head}skater A red r shift -2 0") == "4: the shift takes A off the pond"
+  expect complaint("{head}route s 4\nat 0 5 5\nskater A red s\nskater B red r")
+    == "6: this route's lap has to divide evenly into the longest lap"
+}
+
+test "a damaged file is read or refused, and never panics" (
+  position: u16,
+  inserted: Text,
+  cut: u8,
+) {
+  index = Int(position) % pair.size
+  _ = complaint("{pair[..index]}{inserted}{pair[min(index + cut % 8, pair.size)..]}")
+}
