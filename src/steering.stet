@@ -1,0 +1,36 @@
+// Chooses the coil that pulls one skater in the coming tick.
+import ./coils { Coil, CoilSet }
+import ./geometry { Lines, Point }
+import ./ice { Magnet, Skater }
+import ./pond { Pond }
+
+// Returns the coil that brings the skater's resting place nearest to its aim, or none if it does
+// best to coast. What one tug misses is left in the resting place, for the next to make up.
+pub fn best_coil(
+  skater: Skater,
+  aim: Point,
+  pond: Pond,
+  magnet: Magnet,
+  contested: CoilSet,
+) -> Coil? {
+  // It never picks a coil that could reach two skaters, or one that the pond doesn't have.
+  claim if result is some(coil) {
+    not contested.has(coil) and coil.column < pond.columns and coil.row < pond.rows
+  }
+
+  Skater { position, rest } = skater
+  rows = Lines.near(position.y, position.y, magnet.reach)
+  columns = Lines.near(position.x, position.x, magnet.reach)
+  var best: Coil? = none, least_miss = rest.squared_distance(aim)
+  for row in rows.first..min(rows.end, pond.rows) {
+    for column in columns.first..min(columns.end, pond.columns) {
+      coil = Coil { column, row }
+      if contested.has(coil) { continue }
+      tug = magnet.tug(position, coil) else continue
+      miss = rest.plus(tug).squared_distance(aim)
+      if miss < least_miss { (best, least_miss) = (coil, miss) }
+    }
+  }
+
+  best
+}
