@@ -89,12 +89,13 @@ fn cast(pond: Pond, sketches: Map<Text, Sketch>, entries: [Entry]) -> Dance {
   for entry in entries {
     Entry { name, coat, ahead, shift, .. } = entry
     if not names.add(name) { fail entry.mistake("there's already a skater called {name}") }
-    (some(sketch), some(path)) = (sketches.get(entry.route), routes.get(entry.route))
-      else fail entry.mistake("there's no route called {entry.route}")
+    sketch =
+      sketches.get(entry.route) else fail entry.mistake("there's no route called {entry.route}")
     if not sketch.waypoints.all(waypoint => pond.holds(waypoint.place.plus(shift))) {
       fail entry.mistake("the shift takes {name} off the pond")
     }
 
+    path = routes.get(entry.route) else panic("every sketch has become a route")
     dancers.push(Dancer { name, coat, route: path, ahead, shift })
     length = max(length, path.lap)
   }

@@ -102,3 +102,23 @@ proof fn square_is_smaller(small: Int, large: Int) {
   require 0 <= small <= max(large, -large)
   claim small * small <= large * large
 }
+
+// Returns the indexes of two areas that are closer together than `distance`, the lower first.
+pub fn close_pair(areas: [Area], distance: Length) -> (Int, Int)? {
+  // From left to right, each area only has to be compared with those that start soon after it.
+  var order = List.filled_by(areas.size, index => index)
+  order.sort_by_int(index => areas[index].low.x)
+  for rank, index in order {
+    area = areas[index]
+    for other in order[rank + 1..] {
+      across = max(areas[other].low.x - area.high.x, 0)
+      if across >= distance { break }
+      down = max(max(areas[other].low.y - area.high.y, area.low.y - areas[other].high.y), 0)
+      if across * across + down * down < distance * distance {
+        return (min(index, other), max(index, other))
+      }
+    }
+  }
+
+  none
+}

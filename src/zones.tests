@@ -38,3 +38,30 @@ test "a skater stays in its area, whenever its tug comes" (
     }
   }
 }
+
+type Corner = Int where 0 <= it <= 30
+type Extent = Int where 0 <= it <= 3
+data Patch { x: Corner, y: Corner, width: Extent, height: Extent }
+
+fn Patch.points(self) -> List<Point> {
+  List.filled_by((@width + 1) * (@height + 1), i => Point {
+    x: @x + i % (@width + 1),
+    y: @y + i / (@width + 1),
+  })
+}
+
+test "the sweep finds a close pair whenever some two points are close" (drawn: List<Patch>) {
+  patches = drawn.first_items(8).map(patch => patch.points())
+  var close = List<(Int, Int)>()
+  for second, others in patches {
+    for first, points in patches[..second] {
+      if points.any(a => others.any(b => a.is_within(5, b))) { close.push((first, second)) }
+    }
+  }
+
+  areas = patches.map(points => Area { low: points[0], high: points[points.size - 1] })
+  match close_pair(areas, 5) {
+    some(pair) => expect close.has(pair)
+    none => expect close.is_empty()
+  }
+}

@@ -1,0 +1,170 @@
+// Plans a dance a tick at a time, and plays each tick on the simulated ice to see where it leads.
+//
+// There's one clock for all the skaters, and it falls behind real time in two ways. A tick runs
+// long when its pulses outnumber the slots, and the clock waits when any skater lags behind its
+// mark.
+import ./coils { Coil, CoilSet, Pulse }
+import ./coloring
+import ./dance { Dance }
+import ./geometry { Point, unit }
+import ./ice { Ice, Skater }
+import ./pond { tick_ms }
+import ./route { Time, seconds_text }
+import ./steering
+import ./zones { Area, Zones }
+
+// The clock only moves on to a time whose marks are all this near to the skaters' resting places.
+const max_lag = 3 * unit / 10
+
+// How far a skater may ever be from its mark. It starts on a coil, which can be 0.71 away.
+const leash = 3 * unit / 4
+
+const figure_width = unit
+
+// If the clock stands still for this many ticks, waiting longer won't help.
+const patience = 500
+
+// `clock` is the dance's time when the tick ends.
+pub data Tick { pulses: List<Pulse>, clock: Time }
+
+// Why a dance can't be skated.
+pub data Trouble { time: Time, cause: Cause }
+pub type Cause = collision(Text, Text) | too_close(Text, Text) | off_pond(Text) | too_abrupt(Text)
+
+pub fn Trouble.message(self) -> Text {
+  what = match @cause {
+    :collision(name, other) => "{name} and {other} would bump into each other"
+    :too_close(name, other) =>
+      "{name} is too close to {other} for any coil to pull just one of them"
+    :off_pond(name) => "{name}'s route curves off the pond"
+    :too_abrupt(name) => "{name}'s route moves too abruptly to follow"
+  }
+
+  "at {seconds_text(@time)}, {what}"
+}
+
+// Calls visit with each tick, until every skater has finished and is at rest on its home coil.
+pub fn perform(dance: Dance, visit: fn(Tick)) {
+  homes = dance.dancers.map(dancer => dancer.home(dance.pond))
+  at_home = homes.map(home => Skater.standing_on(home))
+  var conductor = Conductor {
+    dance,
+    ice: Ice.new(dance.pond, homes),
+    aims: dance.dancers.map(dancer => dancer.mark(0)),
+  }
+
+  while conductor.clock < dance.length {
+    conductor.advance_clock()
+    visit(conductor.play_tick())
+    conductor.check_leash()
+  }
+
+  conductor.aims = at_home.map(skater => skater.position)
+  while conductor.ice.skaters != at_home {
+    conductor.wait()
+    visit(conductor.play_tick())
+  }
+}
+
+type Conductor {
+  dance: read Dance,
+  ice: Ice,
+  aims: List<Point>,
+  clock: Time = 0,
+  ticks_waited: Int = 0,
+}
+
+// Moves the clock on by a whole tick if everyone can keep up, and otherwise by less or not at all.
+fn Conductor.advance_clock(edit self) {
+  var stride = min(tick_ms, @dance.length - @clock)
+  while stride > 0 {
+    if @marks_in_range(@clock + stride) is some(marks) {
+      @aims = marks
+      @clock += stride
+      @ticks_waited = 0
+      return
+    }
+
+    stride /= 2
+  }
+
+  @wait()
+}
+
+fn Conductor.marks_in_range(self, time: Time) -> List<Point>? {
+  var marks = List<Point>()
+  for index, dancer in @dance.dancers {
+    mark = dancer.mark(time)
+    if not @ice.skaters[index].rest.is_within(max_lag, mark) { return none }
+    marks.push(mark)
+  }
+
+  marks
+}
+
+fn Conductor.wait(edit self) {
+  @ticks_waited += 1
+  if @ticks_waited <= patience { return }
+
+  is_dancing = @clock < @dance.length
+  lags = List.filled_by(@aims.size, index => {
+    goal = if is_dancing { @dance.dancers[index].mark(@clock + 1) } else { @aims[index] }
+    @ice.skaters[index].rest.squared_distance(goal)
+  })
+
+  fail @trouble_for(lags.find_max_by(lag => lag) else panic("only a skater can hold up the dance"))
+}
+
+fn Conductor.play_tick(edit self) -> Tick {
+  pond = @dance.pond
+  areas = @ice.skaters.map(skater => Area.swept_by(skater))
+  if zones.close_pair(areas, figure_width) is some((first, second)) {
+    fail Trouble { time: @clock, cause: :collision(@name(first), @name(second)) }
+  }
+
+  Zones { guarded, contested } = Zones.of(areas, pond.reach)
+  choices = List.filled_by(areas.size, index => {
+    steering.best_coil(@ice.skaters[index], @aims[index], pond, @ice.magnet, contested)
+  })
+
+  var wanted = CoilSet {}
+  for choice in choices {
+    if choice is some(coil) { wanted.add(coil) }
+  }
+
+  pulses = coloring.divide(wanted, guarded, pond.supply)
+  pond.each_slot(pulses, pulse => @ice.play(pulse, (index, coil) => {
+    if choices[index] != coil { panic("a pulse tugged a skater that it wasn't meant for") }
+  }))
+
+  Tick { pulses, clock: @clock }
+}
+
+fn Conductor.check_leash(self) {
+  for index, skater in @ice.skaters {
+    if not skater.position.is_within(leash, @aims[index]) { fail @trouble_for(index) }
+  }
+}
+
+// Works out why a skater can't get to its aim.
+fn Conductor.trouble_for(self, index: Int) -> Trouble {
+  name = @name(index)
+  position = @ice.skaters[index].position
+  neighbor = List
+    .filled_by(@aims.size, other => other)
+    .filter(other => other != index)
+    .min_by(other => @ice.skaters[other].position.squared_distance(position))
+
+  cause: Cause = if not @dance.pond.holds(@aims[index]) {
+    :off_pond(name)
+  } else if neighbor is some(other)
+      and @ice.skaters[other].position.is_within(2 * @dance.pond.reach + leash, position) {
+    :too_close(name, @name(other))
+  } else {
+    :too_abrupt(name)
+  }
+
+  Trouble { time: @clock, cause }
+}
+
+fn Conductor.name(self, index: Int) -> Text { @dance.dancers[index].name }

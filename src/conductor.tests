@@ -1,0 +1,46 @@
+import ./dance_file
+
+fn ticks_of(text: Str) -> List<Tick> {
+  var ticks = List<Tick>()
+  perform(dance_file.parse(text), tick => ticks.push(tick))
+  ticks
+}
+
+fn complaint(text: Str) -> Text {
+  _ = ticks_of(text) catch Trouble(trouble) { return trouble.message() }
+  "none"
+}
+
+const ring = "route ring 8\nat 0 2 4\nat 2 4 2\nat 4 6 4\nat 6 4 6\n"
+
+test "a lone skater keeps full tempo, and then settles at home within two seconds" {
+  ticks = ticks_of("pond 9 9 supply 1\n{ring}skater Ada red ring")
+  expect ticks[..400].map(tick => tick.clock) == List.filled_by(400, i => 20 * (i + 1))
+  expect ticks.size < 500 and ticks.all(tick => tick.pulses.size <= 1)
+}
+
+test "a skater that stands on a coil needs no pulses" {
+  ticks = ticks_of("pond 2 2 supply 1\nroute still 1\nat 0 1 1\nskater Ada red still")
+  expect ticks.size == 50 and ticks.all(tick => tick.pulses.is_empty())
+}
+
+test "a route that's too fast slows the clock" {
+  ticks = ticks_of("pond 40 3 supply 1\nroute dash 2\nat 0 1 1\nat 1 38 1\nskater Ada red dash")
+  expect ticks.count(tick => tick.clock < 2000) > 400
+}
+
+test "a dance that can't be skated is refused, with the reason" {
+  pond = "pond 20 9 supply 4\n"
+  expect complaint("{pond}{ring}skater Ada red ring\nskater Ben red ring")
+    == "at 0.02 s, Ada and Ben would bump into each other"
+
+  meeting = "route line 20\nat 0 2 4\nat 10 16 4\nskater Ada red line\nskater Ben red line ahead 10"
+  expect complaint("{pond}{meeting}")
+    == "at 4.67 s, Ada is too close to Ben for any coil to pull just one of them"
+
+  edge = "route edge 8\nat 0 2 0\nat 2 10 0\nat 4 10 8\nat 6 2 8\nskater Ada red edge"
+  expect complaint("{pond}{edge}") == "at 0.16 s, Ada's route curves off the pond"
+
+  jump = "route jump 4\nat 0 1 1\nat 1 1 1\nat 1.001 18 1\nat 2 18 1\nskater Ada red jump"
+  expect complaint("{pond}{jump}") == "at 1.00 s, Ada's route moves too abruptly to follow"
+}
