@@ -6,7 +6,7 @@
 import ./coils { Coil, CoilSet, Pulse }
 import ./coloring
 import ./dance { Dance }
-import ./geometry { Point, unit }
+import ./geometry { Length, Point, unit }
 import ./ice { Ice, Skater }
 import ./pond { tick_ms }
 import ./route { Time, seconds_text }
@@ -18,6 +18,9 @@ const max_lag = 3 * unit / 10
 
 // How far a skater may ever be from its mark. It starts on a coil, which can be 0.71 away.
 const leash = 3 * unit / 4
+
+// A skater that's headed this near to its mark is left to coast.
+const dancing_tolerance = unit / 10
 
 const figure_width = unit
 
@@ -55,14 +58,14 @@ pub fn perform(dance: Dance, visit: fn(Tick)) {
 
   while conductor.clock < dance.length {
     conductor.advance_clock()
-    visit(conductor.play_tick())
+    visit(conductor.play_tick(dancing_tolerance))
     conductor.check_leash()
   }
 
   conductor.aims = at_home.map(skater => skater.position)
   while conductor.ice.skaters != at_home {
     conductor.wait()
-    visit(conductor.play_tick())
+    visit(conductor.play_tick(tolerance: 0))
   }
 }
 
@@ -115,7 +118,7 @@ fn Conductor.wait(edit self) {
   fail @trouble_for(lags.find_max_by(lag => lag) else panic("only a skater can hold up the dance"))
 }
 
-fn Conductor.play_tick(edit self) -> Tick {
+fn Conductor.play_tick(edit self, tolerance: Length) -> Tick {
   pond = @dance.pond
   areas = @ice.skaters.map(skater => Area.swept_by(skater))
   if zones.close_pair(areas, figure_width) is some((first, second)) {
@@ -124,7 +127,7 @@ fn Conductor.play_tick(edit self) -> Tick {
 
   Zones { guarded, contested } = Zones.of(areas, pond.reach)
   choices = List.filled_by(areas.size, index => {
-    steering.best_coil(@ice.skaters[index], @aims[index], pond, @ice.magnet, contested)
+    steering.best_coil(@ice.skaters[index], @aims[index], tolerance, pond, @ice.magnet, contested)
   })
 
   var wanted = CoilSet {}

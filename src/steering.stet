@@ -1,14 +1,16 @@
 // Chooses the coil that pulls one skater in the coming tick.
 import ./coils { Coil, CoilSet }
-import ./geometry { Lines, Point }
+import ./geometry { Length, Lines, Point }
 import ./ice { Magnet, Skater }
 import ./pond { Pond }
 
 // Returns the coil that brings the skater's resting place nearest to its aim, or none if it does
-// best to coast. What one tug misses is left in the resting place, for the next to make up.
+// best to coast. What one tug misses is left in the resting place, for the next to make up. A miss
+// that's within the tolerance isn't worth a pulse, which could slow everyone.
 pub fn best_coil(
   skater: Skater,
   aim: Point,
+  tolerance: Length,
   pond: Pond,
   magnet: Magnet,
   contested: CoilSet,
@@ -19,6 +21,8 @@ pub fn best_coil(
   }
 
   Skater { position, rest } = skater
+  if rest.is_within(tolerance, aim) { return none }
+
   rows = Lines.near(position.y, position.y, magnet.reach)
   columns = Lines.near(position.x, position.x, magnet.reach)
   var best: Coil? = none, least_miss = rest.squared_distance(aim)

@@ -4,7 +4,7 @@ const small_pond = Pond { columns: 4, rows: 4, supply: 1, reach: 3 * unit / 2, s
 
 fn choice(column: Int, aim: Point, contested: CoilSet = CoilSet {}) -> Coil? {
   skater = Skater.standing_on(Coil { column, row: 1 })
-  best_coil(skater, aim, small_pond, Magnet.new(small_pond.reach), contested)
+  best_coil(skater, aim, 0, small_pond, Magnet.new(small_pond.reach), contested)
 }
 
 test "it pulls toward the aim" {
@@ -14,6 +14,13 @@ test "it pulls toward the aim" {
 
 test "it coasts when any tug would miss by more" {
   expect choice(1, Point { x: unit + unit / 100, y: unit }) is none
+}
+
+test "it lets a miss go that's within the tolerance" {
+  skater = Skater.standing_on(Coil { column: 1, row: 1 })
+  aim = Point { x: 2 * unit, y: unit }
+  magnet = Magnet.new(small_pond.reach)
+  expect best_coil(skater, aim, unit + 1, small_pond, magnet, CoilSet {}) is none
 }
 
 test "it works around a contested coil" {
