@@ -1,4 +1,8 @@
+import random
 import ./dance_file
+import ./geometry { unit }
+import ./pond { Pond }
+import ./referee
 
 // Four skaters stand still for two seconds, skate a diagonal and back, and stand for two more.
 fn diagonal_show(supply: Int) -> Show {
@@ -24,6 +28,63 @@ test "a weak supply slows just the passage that needs it" {
   [passage] = planned.slow_passages() else panic("expected one passage")
   expect passage.start == 2000 and passage.end == 10_000 and 50 <= passage.percent < slow_percent
 
+  expect referee.broken_rule(planned) is none
+
   // Longer ticks cost real time, but the dance's clock still moves a whole stride in each.
   expect planned.clocks[..600] == List.filled_by(600, i => u32(20 * (i + 1)))
+}
+
+const village: Str = embed "../examples/village.pond"
+
+test "the example keeps every rule" {
+  expect referee.broken_rule(Show.plan(dance_file.parse(village))) is none
+}
+
+test "the referee notices a table that was planned for other hardware" {
+  planned = diagonal_show(4)
+  weaker = Dance { ..planned.dance, pond: Pond { ..planned.dance.pond, supply: 1 } }
+  expect referee.broken_rule(Show { ..planned, dance: weaker }) == "over the supply's limit"
+
+  wider = Dance { ..planned.dance, pond: Pond { ..planned.dance.pond, reach: 4 * unit } }
+  expect referee.broken_rule(Show { ..planned, dance: wider }) is not none
+}
+
+// Six skaters each wander at random in a square of their own, with `gap` coils between the squares.
+fn random_dance(seed: u64, reach_tenths: Int, gap: Int) -> Dance {
+  var rng = random.new(seed)
+  var text =
+    "pond 64 64 supply {1 + rng.below(9)} reach {reach_tenths}e-1 slots {1 + rng.below(6)}\n"
+  for skater in 0..6 {
+    text.add("route r{skater} 2\n")
+    for quarter in 0..4 {
+      text.add("at {5 * quarter}e-1 {rng.below(3000)}e-3 {rng.below(3000)}e-3\n")
+    }
+
+    shift = "{1 + skater % 3 * (3 + gap)} {1 + skater / 3 * (3 + gap)}"
+    text.add("skater s{skater} red r{skater} ahead {rng.below(2000)}e-3 shift {shift}\n")
+  }
+
+  dance_file.parse(text)
+}
+
+type ReachTenths = Int where 13 <= it <= 40
+type Gap = Int where 0 <= it <= 4
+
+test "a dance with room to spare is never refused" (seed: u64, reach: ReachTenths) {
+  planned = Show.plan(random_dance(seed, reach, gap: 2 + 2 * reach.ceil_div(10)))
+  expect referee.broken_rule(planned) is none
+}
+
+test "a crowded dance keeps every rule, or is refused for crowding" (
+  seed: u64,
+  reach: ReachTenths,
+  gap: Gap,
+) {
+  crowded = random_dance(seed, reach, gap)
+  planned = Show.plan(crowded) catch trouble {
+    expect trouble.cause is :collision(_, _) | :too_close(_, _)
+    return
+  }
+
+  expect referee.broken_rule(planned) is none
 }
