@@ -1,4 +1,4 @@
-// pond build DANCE --table FILE
+// pond build DANCE [--table FILE] [--animation FILE]
 // pond list TABLE
 //
 // It exits with 1 if the input is wrong, 2 if the command line is or a file can't be read, and 3 if
@@ -7,6 +7,7 @@ import cli
 import io
 import printf
 import system
+import ./animation
 import ./coils { each_line }
 import ./dance_file
 import ./pulse_table { Table }
@@ -19,11 +20,15 @@ type Command =
   | list(table: cli.File)  // print the pulses in a table
 
 data Outputs {
-  table: cli.File?,  // write the pulse table here
+  table: cli.File?,      // write the pulse table here
+  animation: cli.File?,  // write the animation here, as a GIF
 }
 
 Command is cli.Cli
-Outputs is cli.Cli { table as "-t --table FILE" }
+
+Outputs is cli.Cli {
+  table as "-t --table FILE", animation as "-a --animation FILE"
+}
 
 data Failure { exit_code: u8, message: Text }
 
@@ -36,6 +41,7 @@ fn unwritable(error: io.Error) -> Failure { Failure { exit_code: 3, message: "{e
 fn build(source: cli.File, outputs: Outputs) {
   text = io.read_text(source.path()) catch error { fail unreadable(error) }
   if outputs.table is some(file) { refuse_to_replace(source, file) }
+  if outputs.animation is some(file) { refuse_to_replace(source, file) }
 
   dance = dance_file.parse(text) catch mistake {
     fail bad_input("{source.text()}:{mistake.line}: {mistake.message}")
@@ -47,6 +53,14 @@ fn build(source: cli.File, outputs: Outputs) {
 
   if outputs.table is some(file) {
     io.save(file.path(), planned.table_bytes) catch error { fail unwritable(error) }
+  }
+
+  if outputs.animation is some(file) {
+    // Two names can only be compared once the file exists.
+    if outputs.table is some(table_file) { refuse_to_replace(table_file, file) }
+    io.save_with(file.path(), add => animation.film(planned, add)) catch error {
+      fail unwritable(error)
+    }
   }
 
   for line in planned.report() { Console.print(printf.replace_control_chars(line)) }

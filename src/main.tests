@@ -3,6 +3,7 @@ import server/scenarios {
   CommandResult, check_all_or_nothing, read_file, read_file_bytes, run_command, write_file,
 }
 import ./coils { Pulse }
+import ./gif_reader
 
 const still = "pond 4 3 supply 2\nroute spot 1\nat 0 2 1\nskater Ada red spot\n"
 const moving = "pond 4 3 supply 2\nroute line 2\nat 0 1 1\nat 1 2 1\nskater Ada red line\n"
@@ -32,6 +33,13 @@ test "build writes the table that was planned" with scenarios {
   with_tool(() => {
     expect run_command("build moving --table t").exit_code == 0
     expect read_file_bytes("t") == Show.plan(dance_file.parse(moving)).table_bytes
+  })
+}
+
+test "build writes the animation" with scenarios {
+  with_tool(() => {
+    expect run_command("build still --animation a").exit_code == 0
+    expect read_file_bytes("a") is some(file) and gif_reader.decode(file).frames.size == 25
   })
 }
 
@@ -69,6 +77,9 @@ test "files that are missing, wrong or in the way" with scenarios {
     expect run_command("list still") == refusal(1, "still: it isn't a pulse table")
     expect run_command("build still -t no/t").exit_code == 3
     expect run_command("build still -t ./still") == refusal(2, "./still would replace still")
+    expect run_command("build still -a still") == refusal(2, "still would replace still")
+    expect run_command("build still -t out -a ./out") == refusal(2, "./out would replace out")
+    expect run_command("build still -a no/a").exit_code == 3
     expect read_file("still") == still
   })
 }

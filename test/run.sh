@@ -3,7 +3,8 @@
 set -eu
 example=$(dirname "$0")/../examples/village.pond
 
-"$PROGRAM" build "$example" --table first.pulses > report
+"$PROGRAM" build "$example" --table first.pulses --animation village.gif > report
+[ "$(head -c 6 village.gif)" = GIF89a ]
 grep -q '^slowed to' report
 
 # The same dance always gives the same table.
