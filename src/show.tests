@@ -35,9 +35,10 @@ test "a weak supply slows just the passage that needs it" {
 }
 
 const village: Str = embed "../examples/village.pond"
+const snowflake: Str = embed "../examples/snowflake.pond"
 
-test "the example keeps every rule" {
-  expect referee.broken_rule(Show.plan(dance_file.parse(village))) is none
+test "the examples keep every rule" {
+  expect referee.broken_rule(Show.plan(dance_file.parse(each(village, snowflake)))) is none
 }
 
 test "the referee notices a table that was planned for other hardware" {
