@@ -119,6 +119,10 @@ fn Conductor.wait(edit self) {
 }
 
 fn Conductor.play_tick(edit self, tolerance: Length) -> Tick {
+  claim if succeeds {
+    every pulse in result.pulses { pulse.coil_count() <= @dance.pond.supply }
+  }
+
   pond = @dance.pond
   areas = @ice.skaters.map(skater => Area.swept_by(skater))
   if zones.close_pair(areas, figure_width) is some((first, second)) {
