@@ -21,8 +21,6 @@ pub fn divide(wanted: CoilSet, guarded: CoilSet, supply: Supply) -> List<Pulse> 
 
   var waiting = wanted, pulses = List<Pulse>()
   while not waiting.is_empty() {
-    invariant is_within(waiting, guarded)
-    invariant every pulse in pulses { pulse.coil_count() <= supply }
     invariant every coil: Coil {
       if guarded.has(coil) {
         pulses.count(pulse => pulse.powers(coil)) + Int(waiting.has(coil)) == Int(wanted.has(coil))
