@@ -16,3 +16,14 @@
 4. Skaters never bump into each other.
 5. The dance ends exactly as it began, so it can repeat all day.
 6. The animation shows what the pulse table really does.
+
+## Other rules
+- A skater gets at most one tug in a tick, and none while it's headed within 0.1 of a coil of its mark.
+- A skater starts on the coil nearest to its first mark, so a dance may begin with a short wait.
+- Two skaters can start on coils that are closer together than their routes ever are. If that keeps
+  them from settling, the dance is refused at its last moment.
+- A dance is refused once its clock has stood still for 500 ticks, or settling has taken that long.
+- A passage is reported as slowed, by whole seconds, when it plays at under 90% of full tempo.
+- A refused dance writes nothing. Each file is replaced whole or not at all, the table first.
+- An output never replaces the dance file, and the animation never replaces the table.
+- The same dance always gives the same table and the same animation.
