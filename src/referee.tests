@@ -1,14 +1,20 @@
 // Replays a pulse table in the slow and obvious way, and judges it by the rules in NOTES.md. It
-// shares no physics, masks or zones with the planner. It only borrows the table's reader, and the
-// dancers' marks and homes.
+// shares no physics, masks, zones or routes with the planner, and reads the dance's text for
+// itself. It only borrows the table's reader. It's told the homes and each tick's clock, and checks
+// both.
 import ./coils { Pulse }
-import ./pond { Pond }
+import ./plain_dance { Place, PlainDance }
 import ./pulse_table { Table }
 import ./show { Show }
 
 const one = 65_536
 
+// The program's marks are rounded, so they can be this far from the plain dance's.
+const rounding = 0.002
+
 data Figure { x: Int, y: Int, rest_x: Int, rest_y: Int }
+
+fn in_coils(x: Int, y: Int) -> Place { Place { x: F64(x) / F64(one), y: F64(y) / F64(one) } }
 
 fn part_of(length: Int, fraction: Int) -> Int {
   length.sign() * (length.abs() * fraction).ceil_div(one)
@@ -30,63 +36,75 @@ fn powered_coils(pulse: Pulse) -> List<(Int, Int)> {
   powered
 }
 
-// Returns the first rule that the show breaks.
-pub fn broken_rule(planned: Show) -> Text? {
-  dance = planned.dance
-  start = dance.dancers.map(dancer => {
-    home = dancer.home(dance.pond)
-    Figure {
-      x: home.column * one,
-      y: home.row * one,
-      rest_x: home.column * one,
-      rest_y: home.row * one,
-    }
+// Returns the first rule that the show breaks, as a performance of the dance in `text`.
+pub fn broken_rule(text: Str, planned: Show) -> Text? {
+  dance = PlainDance.of(text)
+  length = dance.length()
+  start = planned.dance.dancers.map(dancer => {
+    home = dancer.home(planned.dance.pond)
+    (x, y) = (home.column * one, home.row * one)
+    Figure { x, y, rest_x: x, rest_y: y }
   })
+
+  if start.size != dance.parts.size { return "a skater is missing" }
+  for i, figure in start {
+    (home, mark) = (in_coils(figure.x, figure.y), dance.onto_pond(dance.parts[i].mark(0)))
+    if max((home.x - mark.x).abs(), (home.y - mark.y).abs()) > 0.5 + rounding {
+      return "a skater didn't start on the nearest coil"
+    }
+  }
 
   var ticks = List<List<Pulse>>()
   Table.open(planned.table_bytes).each_tick((_, pulses) => ticks.push(copy pulses))
 
   var figures = copy start, clock = 0
   for tick, pulses in ticks {
-    if play_tick(edit figures, pulses, dance.pond) is some(rule) { return rule }
-    if clock == dance.length { continue }
+    before = copy figures
+    if play_tick(edit figures, pulses, dance) is some(rule) { return rule }
+    if clock == length { continue }
     if not (clock <= planned.clocks[tick] <= clock + 20) { return "the clock jumped" }
     clock = planned.clocks[tick]
     for i, figure in figures {
-      mark = dance.dancers[i].mark(clock)
-      if not is_near(figure.x - mark.x, figure.y - mark.y, one * 3 / 4) { return "out of step" }
+      mark = dance.parts[i].mark(clock)
+      if in_coils(figure.x, figure.y).distance(mark) >= 0.75 { return "out of step" }
+      headed = in_coils(before[i].rest_x, before[i].rest_y)
+      if headed.distance(mark) < 0.1 - rounding
+          and headed != in_coils(figure.rest_x, figure.rest_y) {
+        return "a skater was tugged while it was on course"
+      }
     }
   }
 
-  if clock != dance.length { return "the dance was cut short" }
+  if clock != length { return "the dance was cut short" }
   if figures != start { return "it didn't end as it began" }
   none
 }
 
-fn play_tick(edit figures: List<Figure>, pulses: [Pulse], pond: Pond) -> Text? {
-  gain = (one * 2 / 5) * one / pond.reach * one / pond.reach * one / pond.reach
+fn play_tick(edit figures: List<Figure>, pulses: [Pulse], dance: PlainDance) -> Text? {
+  reach = dance.reach_thousandths * one / 1000
+  gain = (one * 2 / 5) * one / reach * one / reach * one / reach
   var tugged = Set<Int>()
-  for slot in 0..max(pulses.size, pond.slots) {
+  for slot in 0..max(pulses.size, dance.slots) {
     powered = powered_coils(pulses.get(slot) else Pulse {})
-    if powered.size > pond.supply { return "over the supply's limit" }
+    if powered.size > dance.supply { return "over the supply's limit" }
     for (x, y) in powered {
-      if figures.count(figure => is_near(x - figure.x, y - figure.y, pond.reach)) > 1 {
+      if figures.count(figure => is_near(x - figure.x, y - figure.y, reach)) > 1 {
         return "one coil tugged two skaters"
       }
 
       for i, edit figure in figures {
         (across, down) = (x - figure.x, y - figure.y)
-        if not is_near(across, down, pond.reach) { continue }
+        if not is_near(across, down, reach) { continue }
         if not tugged.add(i) { return "a skater was tugged twice in a tick" }
-        pull = (pond.reach.pow(2) - across.pow(2) - down.pow(2)) * gain / one / one
+        pull = (reach.pow(2) - across.pow(2) - down.pow(2)) * gain / one / one
         figure.rest_x += part_of(across, pull)
         figure.rest_y += part_of(down, pull)
       }
     }
 
     for edit figure in figures {
-      figure.x += part_of(figure.rest_x - figure.x, one / (2 * pond.slots))
-      figure.y += part_of(figure.rest_y - figure.y, one / (2 * pond.slots))
+      figure.x += part_of(figure.rest_x - figure.x, one / (2 * dance.slots))
+      figure.y += part_of(figure.rest_y - figure.y, one / (2 * dance.slots))
     }
 
     for i, figure in figures {

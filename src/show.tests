@@ -1,12 +1,12 @@
 import random
 import ./dance_file
-import ./geometry { unit }
-import ./pond { Pond }
 import ./referee
 
+fn show_of(text: Str) -> Show { Show.plan(dance_file.parse(text)) }
+
 // Four skaters stand still for two seconds, skate a diagonal and back, and stand for two more.
-fn diagonal_show(supply: Int) -> Show {
-  text = """
+fn diagonal_dance(supply: Int) -> Text {
+  """
     pond 30 30 supply {supply} slots 2
     route out 12.005
       at 0 1 1
@@ -18,17 +18,18 @@ fn diagonal_show(supply: Int) -> Show {
     skater C red out shift 10 0
     skater D red out shift 15 0
     """
-  Show.plan(dance_file.parse(text))
 }
 
-test "with power to spare, nothing is slowed" { expect diagonal_show(4).slow_passages().is_empty() }
+test "with power to spare, nothing is slowed" {
+  expect show_of(diagonal_dance(4)).slow_passages().is_empty()
+}
 
 test "a weak supply slows just the passage that needs it" {
-  planned = diagonal_show(1)
+  planned = show_of(diagonal_dance(1))
   [passage] = planned.slow_passages() else panic("expected one passage")
   expect passage.start == 2000 and passage.end == 10_000 and 50 <= passage.percent < slow_percent
 
-  expect referee.broken_rule(planned) is none
+  expect referee.broken_rule(diagonal_dance(1), planned) is none
 
   // Longer ticks cost real time, but the dance's clock still moves a whole stride in each.
   expect planned.clocks[..600] == List.filled_by(600, i => u32(20 * (i + 1)))
@@ -38,20 +39,24 @@ const village: Str = embed "../examples/village.pond"
 const snowflake: Str = embed "../examples/snowflake.pond"
 
 test "the examples keep every rule" {
-  expect referee.broken_rule(Show.plan(dance_file.parse(each(village, snowflake)))) is none
+  text = each(village, snowflake)
+  expect referee.broken_rule(text, show_of(text)) is none
 }
 
 test "the referee notices a table that was planned for other hardware" {
-  planned = diagonal_show(4)
-  weaker = Dance { ..planned.dance, pond: Pond { ..planned.dance.pond, supply: 1 } }
-  expect referee.broken_rule(Show { ..planned, dance: weaker }) == "over the supply's limit"
+  planned = show_of(diagonal_dance(4))
+  expect referee.broken_rule(diagonal_dance(1), planned) == "over the supply's limit"
+  expect referee.broken_rule(diagonal_dance(4).replace("slots", "reach 4 slots"), planned)
+    is not none
+}
 
-  wider = Dance { ..planned.dance, pond: Pond { ..planned.dance.pond, reach: 4 * unit } }
-  expect referee.broken_rule(Show { ..planned, dance: wider }) is not none
+test "the referee notices a partner who's out of step" {
+  later = diagonal_dance(4).replace("shift 15", "ahead 0.3 shift 15")
+  expect referee.broken_rule(later, show_of(diagonal_dance(4))) == "out of step"
 }
 
 // Six skaters each wander at random in a square of their own, with `gap` coils between the squares.
-fn random_dance(seed: u64, reach_tenths: Int, gap: Int) -> Dance {
+fn random_dance(seed: u64, reach_tenths: Int, gap: Int) -> Text {
   var rng = random.new(seed)
   var text =
     "pond 64 64 supply {1 + rng.below(9)} reach {reach_tenths}e-1 slots {1 + rng.below(6)}\n"
@@ -65,15 +70,15 @@ fn random_dance(seed: u64, reach_tenths: Int, gap: Int) -> Dance {
     text.add("skater s{skater} red r{skater} ahead {rng.below(2000)}e-3 shift {shift}\n")
   }
 
-  dance_file.parse(text)
+  text
 }
 
 type ReachTenths = Int where 13 <= it <= 40
 type Gap = Int where 0 <= it <= 4
 
 test "a dance with room to spare is never refused" (seed: u64, reach: ReachTenths) {
-  planned = Show.plan(random_dance(seed, reach, gap: 2 + 2 * reach.ceil_div(10)))
-  expect referee.broken_rule(planned) is none
+  roomy = random_dance(seed, reach, gap: 2 + 2 * reach.ceil_div(10))
+  expect referee.broken_rule(roomy, show_of(roomy)) is none
 }
 
 test "a crowded dance keeps every rule, or is refused for crowding" (
@@ -82,10 +87,11 @@ test "a crowded dance keeps every rule, or is refused for crowding" (
   gap: Gap,
 ) {
   crowded = random_dance(seed, reach, gap)
-  planned = Show.plan(crowded) catch trouble {
+  dance = dance_file.parse(crowded)
+  planned = Show.plan(dance) catch trouble {
     expect trouble.cause is :collision(_, _) | :too_close(_, _)
     return
   }
 
-  expect referee.broken_rule(planned) is none
+  expect referee.broken_rule(crowded, planned) is none
 }
