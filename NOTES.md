@@ -20,8 +20,8 @@
 ## Other rules
 - A skater gets at most one tug in a tick, and none while it's headed within 0.1 of a coil of its mark.
 - A skater starts on the coil nearest to its first mark, so a dance may begin with a short wait.
-- Two skaters can start on coils that are closer together than their routes ever are. If that keeps
-  them from settling, the dance is refused at its last moment.
+- Two skaters can start on coils that are closer together than their routes ever are. If they would
+  touch there, the dance is refused at its first moment, and if they can't settle, at its last.
 - A dance is refused once its clock has stood still for 500 ticks, or settling has taken that long.
 - A passage is reported as slowed, by whole seconds, when it plays at under 90% of full tempo.
 - A refused dance writes nothing. Each file is replaced whole or not at all, the table first.

@@ -39,9 +39,15 @@ can't read, and 3 for a file that it can't write.
 Options go in the order shown, lengths are in coils, and numbers may have three decimal places.
 
 Everyone shares one clock. A tick that needs more pulses than it has slots runs long, and the clock
-waits for a skater who lags, so a crowd or a sprint slows the whole dance. Skaters need to stay about
-`reach` + 1.25 apart. Where no coil can pull one without the other, the dance is refused with their
-names and the time. At the end, everyone settles exactly on the coil where they began.
+waits for a skater who lags, so a crowd or a sprint slows the whole dance. At the end, everyone settles
+exactly on the coil where they began.
+
+A dance needs room, or it may be refused with the skaters' names and the time:
+- Skaters need to stay `reach` + 1.25 apart, so that a coil can pull one without the other.
+- Each starts and ends on the coil nearest to its first place, and those coils need to be `reach` +
+  0.25 apart. They always are if the skaters start `reach` + 1.7 apart.
+- A waypoint may be on the pond's edge, but a smooth curve through it can swing outside. It may go 0.2
+  of a coil past the outermost coils. A leg between two pauses is straight.
 
 On one core, ten minutes of dance for 400 skaters on the largest pond is planned in about 3 seconds.
 

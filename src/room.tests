@@ -1,0 +1,131 @@
+// Tries README.md's account of how much room skaters need, with nothing to spare, and at the pond's
+// edges. Lengths here are in thousandths of a coil.
+import random
+import ./dance_file
+import ./plain_dance { Place, PlainDance }
+import ./referee
+import ./show { Show }
+
+type Reach = Int where 1250 <= it <= 4000
+
+// Routes have to stay this much more than the reach apart, and homes this much.
+const route_margin = 1250
+const home_margin = 250
+
+fn pond_line(width: Int, height: Int, reach: Int, edit rng: random.Rng) -> Text {
+  slots = [1, 2, 4, 9][rng.below(4)]
+  size = "{max(width / 1000 + 1, 2)} {max(height / 1000 + 1, 2)}"
+  "pond {size} supply {1 + rng.below(6)} reach {reach}e-3 slots {slots}\n"
+}
+
+// Two times in three, it's at one end.
+fn up_to(limit: Int, edit rng: random.Rng) -> Int { [0, limit, rng.below(limit + 1)][rng.below(3)] }
+
+// Draws a route in a box. With a pause at each stop its legs are straight, so it stays in the box.
+fn route_in(name: Str, width: Int, height: Int, pauses: Bool, edit rng: random.Rng) -> Text {
+  var text = "route {name} 1.2\n"
+  for stop in 0..4 {
+    place = "{up_to(width, edit rng)}e-3 {up_to(height, edit rng)}e-3"
+    text.add("at {300 * stop}e-3 {place}\n")
+    if pauses { text.add("at {300 * stop + 100}e-3 {place}\n") }
+  }
+
+  text
+}
+
+fn expect_skated(text: Str) {
+  expect referee.broken_rule(text, Show.plan(dance_file.parse(text))) is none
+}
+
+fn refusal(text: Str) -> Text? {
+  dance = dance_file.parse(text)
+  planned = Show.plan(dance) catch trouble { return trouble.message() }
+  expect referee.broken_rule(text, planned) is none
+  none
+}
+
+test "skaters in boxes that are just far enough apart, and fill the pond, are never refused" (
+  seed: u64,
+  reach: Reach,
+) {
+  var rng = random.new(seed)
+  gap = reach + route_margin
+  (across, down) = (2 + rng.below(2), 1 + rng.below(2))
+  width = ((across - 1) * gap + across * rng.below(2000)).round_up(1000)
+  height = ((down - 1) * gap + down * rng.below(2000)).round_up(1000)
+  (box_width, box_height) = ((width + gap) / across - gap, (height + gap) / down - gap)
+
+  var text = pond_line(width, height, reach, edit rng)
+  for i in 0..across * down {
+    left = i % across * (width - box_width) / (across - 1)
+    top = i / across * (height - box_height)
+    text.add(route_in("r{i}", box_width, box_height, true, edit rng))
+    text.add("skater s{i} red r{i} ahead {rng.below(1200)}e-3 shift {left}e-3 {top}e-3\n")
+  }
+
+  expect_skated(text)
+}
+
+test "partners who keep just far enough apart, at any angle, only need room for their homes" (
+  seed: u64,
+  reach: Reach,
+) {
+  var rng = random.new(seed)
+  gap = reach + route_margin
+  across = rng.below(gap + 1)
+  down = (gap * gap - across * across).isqrt() + 1
+  (width, height) = ((across + 2000).round_up(1000), (down + 2000).round_up(1000))
+  lean = rng.below(2) * across
+  text = pond_line(width, height, reach, edit rng)
+    + route_in("r", width - across, height - down, true, edit rng)
+    + "skater A red r shift {lean}e-3 0\nskater B red r shift {across - lean}e-3 {down}e-3\n"
+
+  dance = dance_file.parse(text)
+  [a, b] = dance.dancers.map(dancer => dancer.home(dance.pond)) else panic("there are two")
+  squared = (a.column - b.column).pow(2) + (a.row - b.row).pow(2)
+  homes_are_close = 1_000_000 * squared < (reach + home_margin).pow(2)
+  message = refusal(text) else "none"
+  is_at_home = message.starts_with("at 0.00 s") or message.starts_with("at 1.20 s")
+  expect message == "none" or (homes_are_close and is_at_home)
+}
+
+test "routes that are far enough apart can still have homes that aren't" {
+  // These marks are 2.75 apart, but the nearest coils are 1 1 and 2 2.
+  still = "route r 1\nat 0 0.51 0.51\nskater A red r\nskater B red r shift 1.945 1.945"
+  expect refusal("pond 4 4 supply 1\n{still}") == "at 0.00 s, A and B would bump into each other"
+
+  // These are 4.25 apart, but the coils are 1 1 and 4 2, which is under reach + 0.25.
+  wider = "route r 1\nat 0 0.6 0.6\nskater A red r\nskater B red r shift 3.83 1.85"
+  expect refusal("pond 6 4 supply 1 reach 3\n{wider}")
+    == "at 1.00 s, B is too close to A for any coil to pull just one of them"
+}
+
+test "a lone skater is only refused if its route curves well off the pond" (
+  seed: u64,
+  reach: Reach,
+) {
+  var rng = random.new(seed)
+  (width, height) = (1000 + 1000 * rng.below(6), 1000 + 1000 * rng.below(6))
+  text = pond_line(width, height, reach, edit rng)
+    + route_in("r", width, height, false, edit rng)
+    + "skater A red r ahead {rng.below(1200)}e-3"
+
+  dance = PlainDance.of(text)
+  marks = List.filled_by(1200, time => dance.parts[0].mark(time))
+  if marks.all(mark => mark.distance(dance.onto_pond(mark)) <= 0.2) {
+    expect_skated(text)
+  } else if refusal(text) is some(message) {
+    expect message.ends_with("A's route curves off the pond")
+  }
+}
+
+test "a skater can go around the very edge of the pond, and come to rest in any corner" {
+  corners = ["0 0", "5 0", "5 3", "0 3"]
+  first = each(0..4)
+  var text = "pond 6 4 supply 1 reach {each("1.25", "1.5", "4")} slots {each(1, 64)}\nroute rim 4\n"
+  for i in 0..4 {
+    text.add("at {i} {corners[(first + i) % 4]}\nat {i}.1 {corners[(first + i) % 4]}\n")
+  }
+
+  expect_skated("{text}skater A red rim")
+}
