@@ -1,5 +1,7 @@
 import ./dance_file
 import ./gif_reader { Movie }
+import ./plain_dance { Place }
+import ./referee { Slot }
 
 fn movie_of(planned: Show) -> Movie {
   var file = List<u8>()
@@ -60,4 +62,162 @@ test "the shortest dance has a frame" {
 
 test "every coat is drawn in the color of its name" (coat: Coat) {
   expect color_of(coat).name == coat.name
+}
+
+// Three skaters on a pond that isn't square. Two share pulses, which powers harmless crossings, and
+// the third has to take turns with them, which slows the dance.
+const trio = """
+  pond 11 7 supply 4 slots 1
+  route line 2
+    at 0 1 1
+    at 1 3 1.5
+  skater Ada green line
+  skater Ben blue line shift 6 4
+  skater Cleo pink line shift 0 4
+  """
+
+// The slots that were played since the frame before, and how things stood after the last of them.
+data Exposure { slots: List<Slot>, places: List<Place>, clock: Int }
+
+// Cuts the referee's replay into frames of 40 ms. The film is a loop, so the slots that come after
+// its last frame belong to its first.
+fn exposures_of(text: Str, planned: Show) -> List<Exposure> {
+  replay = referee.slots_of(text, planned)
+  var exposures = List<Exposure>(), slots = List<Slot>()
+  for index, (slot, clock) in replay {
+    slots.push(slot)
+    if index % (2 * planned.dance.pond.slots) == 0 {
+      exposures.push(Exposure { slots: replace(edit slots, []), places: slot.places, clock })
+    }
+  }
+
+  exposures[0].slots.append(slots)
+  exposures
+}
+
+fn pixel_at(place: Place) -> (Int, Int) {
+  (left, top) = pixel_of(Point {})
+  x = (20.0 * place.x).floor().to_int() else panic("it's on the pond")
+  y = (20.0 * place.y).floor().to_int() else panic("it's on the pond")
+  (left + x, top + y)
+}
+
+fn Exposure.has_figure_over(self, x: Int, y: Int) -> Bool {
+  @places.any(place => {
+    (skates_x, skates_y) = pixel_at(place)
+    (x - skates_x).abs() <= 13 and -28 <= y - skates_y <= 4
+  })
+}
+
+fn Movie.color(self, frame: Int, pixel: (Int, Int)) -> Color {
+  Color.all[@frames[frame][pixel.1 * @width + pixel.0]]
+}
+
+fn trio_with(slots: Int) -> Text { trio.replace("slots 1", "slots {slots}") }
+
+test "each frame lights just the coils that the table powers, by what they do" {
+  text = trio_with(each(1, 3))
+  planned = Show.plan(dance_file.parse(text))
+  (movie, exposures) = (movie_of(planned), exposures_of(text, planned))
+  expect movie.delays_ms == exposures.map(_ => 40)
+
+  var seen = Set<Color>()
+  for frame, exposure in exposures {
+    before = exposures[(frame - 1).floor_mod(exposures.size)]
+    for row in 0..7 {
+      for column in 0..11 {
+        (x, y) = pixel_at(Place { x: F64(column), y: F64(row) })
+        color = movie.color(frame, (x, y))
+        if exposure.has_figure_over(x, y) or color is :track | :old_track { continue }
+
+        expected: Color = if exposure.slots.any(slot => slot.tugging.has((column, row))) {
+          :lit
+        } else if exposure.slots.any(slot => slot.powered.has((column, row))) {
+          :ghost
+        } else if before.slots.any(slot => slot.tugging.has((column, row))) {
+          :fading
+        } else {
+          :ice_shine
+        }
+
+        expect color == expected
+        _ = seen.add(color)
+      }
+    }
+  }
+
+  expect seen.size == 4
+}
+
+test "each frame lights the lamps of just the drivers that were on" {
+  text = trio_with(each(1, 3))
+  planned = Show.plan(dance_file.parse(text))
+  movie = movie_of(planned)
+  for frame, exposure in exposures_of(text, planned) {
+    powered = exposure.slots.flat_map(slot => slot.powered)
+    for column in 0..11 {
+      (x, _) = pixel_at(Place { x: F64(column), y: 0.0 })
+      (_, y) = village.column_lamp(0, planned.dance.pond)
+      expect (movie.color(frame, (x, y)) is :lit) == powered.any(coil => coil.0 == column)
+    }
+
+    for row in 0..7 {
+      (x, _) = village.row_lamp(0)
+      (_, y) = pixel_at(Place { x: 0.0, y: F64(row) })
+      expect (movie.color(frame, (x, y)) is :lit) == powered.any(coil => coil.1 == row)
+    }
+  }
+}
+
+test "skaters and their tracks are where the referee has them, with no seam in the loop" {
+  text = trio_with(each(1, 3))
+  planned = Show.plan(dance_file.parse(text))
+  (movie, exposures) = (movie_of(planned), exposures_of(text, planned))
+  var first_tracks = 0
+  for frame, exposure in exposures {
+    for index, color in [Color.green, Color.blue, Color.pink] {
+      (x, y) = pixel_at(exposure.places[index])
+      (coat_x, coat_y) = center_of(color, movie.frames[frame], movie.width)
+      expect (coat_x - x).abs() <= 2 and (coat_y + 16 - y).abs() <= 2
+
+      earlier = pixel_at(exposures[(frame - 30).floor_mod(exposures.size)].places[index])
+      if exposure.has_figure_over(earlier.0, earlier.1) { continue }
+      expect movie.color(frame, earlier) is :track | :old_track
+      first_tracks += Int(frame == 0)
+    }
+  }
+
+  expect first_tracks > 0
+}
+
+test "the timeline follows the dance's clock, and is orange where it's slowed" {
+  text = """
+    pond 11 7 supply 1 slots 1
+    route line 4
+      at 0 1 1
+      at 1 1 1
+      at 2 5 1
+      at 3 1 1
+    skater Ada green line
+    skater Ben blue line shift 0 4
+    """
+  planned = Show.plan(dance_file.parse(text))
+  expect planned.slow_passages().map(passage => (passage.start, passage.end)) == [(1000, 3000)]
+
+  movie = movie_of(planned)
+  span = movie.width - 80
+  for frame, exposure in exposures_of(text, planned) {
+    dot = span * exposure.clock / 4000
+    for x in 2..span - 2 {
+      expected: Color = if (x - dot).abs() <= 5 {
+        :horizon
+      } else if span / 4 <= x < 3 * span / 4 {
+        :orange
+      } else {
+        :snow_shadow
+      }
+
+      expect movie.color(frame, (40 + x, movie.height - 18)) == expected
+    }
+  }
 }

@@ -21,7 +21,8 @@ test "frames read back" (width: Extent, height: Extent, colors: Colors, edits: [
     frames.push(pixels)
   }
 
-  expect round_trip(width, height, frames) == Movie { width, height, frames }
+  delays_ms = frames.map(_ => 40)
+  expect round_trip(width, height, frames) == Movie { width, height, frames, delays_ms }
 }
 
 test "a frame may end just as the codes get wider, or the dictionary fills up" {

@@ -2,7 +2,7 @@
 import cursor
 import cursor/low_bits
 
-pub data Movie { width: Int, height: Int, frames: List<List<u8>> }
+pub data Movie { width: Int, height: Int, frames: List<List<u8>>, delays_ms: List<Int> = [] }
 
 pub fn decode(file: [u8]) -> Movie {
   var input = cursor.new(file)
@@ -16,7 +16,10 @@ pub fn decode(file: [u8]) -> Movie {
       0x21 => {
         is_frame_control = input.u8() == 0xf9
         contents = blocks(edit input)
-        if is_frame_control { clear_color = contents[3] }
+        if is_frame_control {
+          movie.delays_ms.push(10 * (Int(contents[1]) + 256 * Int(contents[2])))
+          clear_color = contents[3]
+        }
       }
       0x2c => {
         _ = input.bytes(9)

@@ -29,23 +29,48 @@ fn powered_coils(pulse: Pulse) -> List<(Int, Int)> {
   for row in 0..64 {
     if (pulse.rows >> row) % 2 == 0 { continue }
     for column in 0..64 {
-      if (pulse.columns >> column) % 2 == 1 { powered.push((column * one, row * one)) }
+      if (pulse.columns >> column) % 2 == 1 { powered.push((column, row)) }
     }
   }
 
   powered
 }
 
-// Returns the first rule that the show breaks, as a performance of the dance in `text`.
-pub fn broken_rule(text: Str, planned: Show) -> Text? {
-  dance = PlainDance.of(text)
-  length = dance.length()
-  start = planned.dance.dancers.map(dancer => {
+fn at_home(planned: Show) -> List<Figure> {
+  planned.dance.dancers.map(dancer => {
     home = dancer.home(planned.dance.pond)
     (x, y) = (home.column * one, home.row * one)
     Figure { x, y, rest_x: x, rest_y: y }
   })
+}
 
+fn ticks_of(planned: Show) -> List<List<Pulse>> {
+  var ticks = List<List<Pulse>>()
+  Table.open(planned.table_bytes).each_tick((_, pulses) => ticks.push(copy pulses))
+  ticks
+}
+
+// What one slot did. The coils are each a column and a row.
+pub data Slot { powered: List<(Int, Int)>, tugging: List<(Int, Int)>, places: List<Place> }
+
+// Returns each slot of the show, with the dance's time at the end of its tick.
+pub fn slots_of(text: Str, planned: Show) -> List<(Slot, Int)> {
+  dance = PlainDance.of(text)
+  var figures = at_home(planned), slots = List<(Slot, Int)>()
+  for tick, pulses in ticks_of(planned) {
+    clock = Int(planned.clocks[tick])
+    broken = play_tick(edit figures, pulses, dance, slot => slots.push((slot, clock)))
+    if broken is not none { panic("the show breaks a rule") }
+  }
+
+  slots
+}
+
+// Returns the first rule that the show breaks, as a performance of the dance in `text`.
+pub fn broken_rule(text: Str, planned: Show) -> Text? {
+  dance = PlainDance.of(text)
+  length = dance.length()
+  start = at_home(planned)
   if start.size != dance.parts.size { return "a skater is missing" }
   for i, figure in start {
     (home, mark) = (in_coils(figure.x, figure.y), dance.onto_pond(dance.parts[i].mark(0)))
@@ -54,13 +79,10 @@ pub fn broken_rule(text: Str, planned: Show) -> Text? {
     }
   }
 
-  var ticks = List<List<Pulse>>()
-  Table.open(planned.table_bytes).each_tick((_, pulses) => ticks.push(copy pulses))
-
   var figures = copy start, clock = 0
-  for tick, pulses in ticks {
+  for tick, pulses in ticks_of(planned) {
     before = copy figures
-    if play_tick(edit figures, pulses, dance) is some(rule) { return rule }
+    if play_tick(edit figures, pulses, dance, _ => {}) is some(rule) { return rule }
     if clock == length { continue }
     if not (clock <= planned.clocks[tick] <= clock + 20) { return "the clock jumped" }
     clock = planned.clocks[tick]
@@ -80,14 +102,21 @@ pub fn broken_rule(text: Str, planned: Show) -> Text? {
   none
 }
 
-fn play_tick(edit figures: List<Figure>, pulses: [Pulse], dance: PlainDance) -> Text? {
+fn play_tick(
+  edit figures: List<Figure>,
+  pulses: [Pulse],
+  dance: PlainDance,
+  on_slot: fn(Slot),
+) -> Text? {
   reach = dance.reach_thousandths * one / 1000
   gain = (one * 2 / 5) * one / reach * one / reach * one / reach
   var tugged = Set<Int>()
   for slot in 0..max(pulses.size, dance.slots) {
     powered = powered_coils(pulses.get(slot) else Pulse {})
     if powered.size > dance.supply { return "over the supply's limit" }
-    for (x, y) in powered {
+    var tugging = List<(Int, Int)>()
+    for (column, row) in powered {
+      (x, y) = (column * one, row * one)
       if figures.count(figure => is_near(x - figure.x, y - figure.y, reach)) > 1 {
         return "one coil tugged two skaters"
       }
@@ -96,6 +125,7 @@ fn play_tick(edit figures: List<Figure>, pulses: [Pulse], dance: PlainDance) -> 
         (across, down) = (x - figure.x, y - figure.y)
         if not is_near(across, down, reach) { continue }
         if not tugged.add(i) { return "a skater was tugged twice in a tick" }
+        tugging.push((column, row))
         pull = (reach.pow(2) - across.pow(2) - down.pow(2)) * gain / one / one
         figure.rest_x += part_of(across, pull)
         figure.rest_y += part_of(down, pull)
@@ -112,6 +142,8 @@ fn play_tick(edit figures: List<Figure>, pulses: [Pulse], dance: PlainDance) -> 
         return "two skaters touched"
       }
     }
+
+    on_slot(Slot { powered, tugging, places: figures.map(figure => in_coils(figure.x, figure.y)) })
   }
 
   none
