@@ -39,6 +39,7 @@ pub fn Point.is_within(self, distance: Length, other: Point) -> Bool {
 fn scale(length: Length, fraction: Fraction) -> Length {
   claim min(length, 0) <= result <= max(length, 0)
   claim (result == 0) == (length == 0 or fraction == 0)
+  claim result.abs() == (length.abs() * fraction).ceil_div(unit)
 
   product = length * fraction
   (product + if product > 0 { unit - 1 } else { 0 }) >> fraction_bits

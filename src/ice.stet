@@ -34,17 +34,25 @@ fn Skater.glide(edit self, drag: Fraction) {
 
 // gain is strength / reach^3, worked out once so that a tug needs no division.
 pub type Magnet { pub readonly reach: Reach, gain: Fraction }
+  claim @gain * @reach * @reach * @reach <= strength * unit * unit * unit
 
 pub fn Magnet.new(reach: Reach) -> Magnet {
+  claim result.reach == reach
+
   Magnet { reach, gain: strength * unit / reach * unit / reach * unit / reach }
 }
 
 // Returns how far one pulse moves the resting place of a skater at `position`, or none if the coil
 // is out of reach.
 pub fn Magnet.tug(self, position: Point, coil: Coil) -> Point? {
+  claim (result is not none) == position.is_within(@reach, Point.of_coil(coil))
+  claim if result is some(tug) { tug.x.abs() <= max_tug and tug.y.abs() <= max_tug }
+
   center = Point.of_coil(coil)
   slack = @reach * @reach - position.squared_distance(center)
   if slack <= 0 { return none }
+  proof tug_is_small(self, (center.x - position.x).abs(), slack)
+  proof tug_is_small(self, (center.y - position.y).abs(), slack)
   center.minus(position).scaled((slack * @gain) >> (2 * fraction_bits))
 }
 
@@ -79,4 +87,30 @@ pub inline fn Ice.play(edit self, pulse: Pulse, on_tug: fn(Int, Coil)) {
 
     skater.glide(@drag)
   }
+}
+
+// `offset` is how far the coil is along one axis.
+proof fn tug_is_small(magnet: Magnet, offset: Int, slack: Int) {
+  require offset >= 0, 0 < slack <= magnet.reach * magnet.reach - offset * offset
+  claim offset * ((slack * magnet.gain) >> (2 * fraction_bits)) <= max_tug * unit
+
+  reach = magnet.reach
+  gain = magnet.gain
+  fraction = (slack * gain) >> (2 * fraction_bits)
+
+  // u * (1 - u * u) peaks near 7 / 12, and its tangent there keeps it under 343 / 864.
+  square_keeps_sign(12 * offset - 7 * reach, 6 * offset + 7 * reach)
+  prove offset * slack <= offset * (reach * reach - offset * offset)
+  prove offset * reach * reach >= 0
+  prove 864 * offset * slack <= 343 * reach * reach * reach
+  prove 864 * offset * slack * gain <= 343 * reach * reach * reach * gain
+  prove fraction * unit * unit <= slack * gain
+  prove offset * fraction * unit * unit <= offset * slack * gain
+}
+
+proof fn square_keeps_sign(root: Int, factor: Int) {
+  require factor >= 0
+  claim root * root * factor >= 0
+
+  prove root * root >= 0
 }
