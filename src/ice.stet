@@ -1,6 +1,8 @@
 // Simulates the skaters. It knows nothing of routes or intentions: a skater is pulled by every
 // powered coil within its reach.
-import ./coils { Coil, Pulse, each_line }
+part proofs/ice
+
+import ./coils { Coil, Pulse, has_line }
 import ./geometry { Fraction, Lines, Point, fraction_bits, unit }
 import ./pond { Pond, Reach }
 
@@ -56,15 +58,71 @@ pub fn Magnet.tug(self, position: Point, coil: Coil) -> Point? {
   center.minus(position).scaled((slack * @gain) >> (2 * fraction_bits))
 }
 
-// Calls visit with each coil that the pulse powers within reach of `position`, and with its tug.
-pub inline fn Magnet.each_tug(self, position: Point, pulse: Pulse, visit: fn(Coil, Point)) {
-  rows = pulse.rows & Lines.near(position.y, position.y, @reach).mask()
-  if rows == 0 { return }
-  columns = pulse.columns & Lines.near(position.x, position.x, @reach).mask()
-  each_line(rows, row => each_line(columns, column => {
-    coil = Coil { column, row }
-    if @tug(position, coil) is some(tug) { visit(coil, tug) }
-  }))
+pub spec fn Magnet.feels(self, position: Point, pulse: Pulse, coil: Coil) -> Bool {
+  pulse.powers(coil) and position.is_within(@reach, Point.of_coil(coil))
+}
+
+// No coil of the pulse is felt, unless it's `own`.
+pub spec fn Magnet.feels_only(self, position: Point, pulse: Pulse, own: Coil?) -> Bool {
+  every coil: Coil {
+    if @feels(position, pulse, coil) { own == coil }
+  }
+}
+
+// The tug that a pulse gives through one coil, if it has any.
+pub spec fn Magnet.tug_through(self, position: Point, pulse: Pulse, own: Coil?) -> Point {
+  if own is some(coil) and pulse.powers(coil) {
+    @tug(position, coil) else Point {}
+  } else {
+    Point {}
+  }
+}
+
+// Adds up the tugs of the coils that the pulse powers within reach of `position`, and calls on_tug
+// with each of those coils.
+pub inline fn Magnet.pull(self, position: Point, pulse: Pulse, on_tug: fn(Coil)) -> Point {
+  claim every own: Coil? {
+    if @feels_only(position, pulse, own) { result == @tug_through(position, pulse, own) }
+  }
+
+  var total = Point {}
+  rows = Lines.near(position.y, position.y, @reach)
+  prove every coil: Coil {
+    if @feels(position, pulse, coil) {
+      rows.first <= coil.row < rows.end and pulse.rows & rows.mask() != 0
+    }
+  } by {
+    felt_lines_are_near(self, position, pulse, coil)
+  }
+
+  if pulse.rows & rows.mask() == 0 { return total }
+  columns = Lines.near(position.x, position.x, @reach)
+  prove every coil: Coil {
+    if @feels(position, pulse, coil) {
+      columns.first <= coil.column < columns.end and pulse.columns & columns.mask() != 0
+    }
+  } by {
+    felt_lines_are_near(self, position, pulse, coil)
+  }
+
+  if pulse.columns & columns.mask() == 0 { return total }
+  for row in rows.first..rows.end {
+    invariant @has_summed(position, pulse, 0, row, total)
+
+    if not has_line(pulse.rows, row) { continue }
+    for column in columns.first..columns.end {
+      invariant @has_summed(position, pulse, column, row, total)
+
+      if not has_line(pulse.columns, column) { continue }
+      coil = Coil { column, row }
+      tug = @tug(position, coil) else continue
+      prove @feels(position, pulse, coil)
+      total = total.plus(tug)
+      on_tug(coil)
+    }
+  }
+
+  total
 }
 
 pub type Ice { pub readonly skaters: List<Skater>, pub readonly magnet: Magnet, drag: Fraction }
@@ -79,38 +137,25 @@ pub fn Ice.new(pond: Pond, homes: [Coil]) -> Ice {
 
 // Plays one slot, and calls on_tug with each skater's index and each coil that pulled it.
 pub inline fn Ice.play(edit self, pulse: Pulse, on_tug: fn(Int, Coil)) {
-  for index, edit skater in @skaters {
-    @magnet.each_tug(skater.position, pulse, (coil, tug) => {
-      skater.rest = skater.rest.plus(tug)
-      on_tug(index, coil)
-    })
+  claim @magnet == old @magnet, @skaters.size == old @skaters.size
+  claim every index, skater in @skaters { @magnet.moves(old @skaters[index], pulse, skater) }
 
+  for index, edit skater in @skaters {
+    skater.rest =
+      skater.rest.plus(@magnet.pull(skater.position, pulse, coil => on_tug(index, coil)))
     skater.glide(@drag)
   }
 }
 
-// `offset` is how far the coil is along one axis.
-proof fn tug_is_small(magnet: Magnet, offset: Int, slack: Int) {
-  require offset >= 0, 0 < slack <= magnet.reach * magnet.reach - offset * offset
-  claim offset * ((slack * magnet.gain) >> (2 * fraction_bits)) <= max_tug * unit
-
-  reach = magnet.reach
-  gain = magnet.gain
-  fraction = (slack * gain) >> (2 * fraction_bits)
-
-  // u * (1 - u * u) peaks near 7 / 12, and its tangent there keeps it under 343 / 864.
-  square_keeps_sign(12 * offset - 7 * reach, 6 * offset + 7 * reach)
-  prove offset * slack <= offset * (reach * reach - offset * offset)
-  prove offset * reach * reach >= 0
-  prove 864 * offset * slack <= 343 * reach * reach * reach
-  prove 864 * offset * slack * gain <= 343 * reach * reach * reach * gain
-  prove fraction * unit * unit <= slack * gain
-  prove offset * fraction * unit * unit <= offset * slack * gain
-}
-
-proof fn square_keeps_sign(root: Int, factor: Int) {
-  require factor >= 0
-  claim root * root * factor >= 0
-
-  prove root * root >= 0
+// In a slot, a skater only glides toward its resting place. If it feels no more than one coil, that
+// place moves by just that coil's tug.
+pub spec fn Magnet.moves(self, from: Skater, pulse: Pulse, to: Skater) -> Bool {
+  min(from.position.x, to.rest.x) <= to.position.x <= max(from.position.x, to.rest.x)
+    and min(from.position.y, to.rest.y) <= to.position.y <= max(from.position.y, to.rest.y)
+    and every own: Coil? {
+      if @feels_only(from.position, pulse, own) {
+        tug = @tug_through(from.position, pulse, own)
+        to.rest.x == from.rest.x + tug.x and to.rest.y == from.rest.y + tug.y
+      }
+    }
 }

@@ -42,7 +42,7 @@ test "a skater feels exactly the powered coils within its reach" (
 ) {
   pulse = Pulse { rows: ~off.rows, columns: ~off.columns }
   var felt = List<Coil>(), expected = List<Coil>()
-  Magnet.new(reach).each_tug(Point { x, y }, pulse, (coil, _) => felt.push(coil))
+  _ = Magnet.new(reach).pull(Point { x, y }, pulse, coil => felt.push(coil))
   for row in 0..max_side {
     for column in 0..max_side {
       is_near = (column * unit - x).pow(2) + (row * unit - y).pow(2) < reach.pow(2)
