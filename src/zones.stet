@@ -1,4 +1,6 @@
 // Finds the coils that could reach each skater at some moment of the coming tick.
+part proofs/zones
+
 import ./coils { Coil, CoilSet, has_line, line_mask, max_side }
 import ./geometry { Length, Lines, Point, unit }
 import ./ice { Skater, max_tug }
@@ -98,25 +100,59 @@ pub proof fn no_coil_is_missed(area: Area, position: Point, coil: Coil, reach: R
   square_is_smaller(gap(coil.row * unit, area.low.y, area.high.y), position.y - coil.row * unit)
 }
 
-proof fn square_is_smaller(small: Int, large: Int) {
-  require 0 <= small <= max(large, -large)
-  claim small * small <= large * large
+// No point of one area is within `distance` of any point of the other.
+pub spec fn Area.is_clear_of(self, other: Area, distance: Length) -> Bool {
+  opaque
+  every mine: Point {
+    every theirs: Point {
+      if @holds(mine) and other.holds(theirs) { not mine.is_within(distance, theirs) }
+    }
+  }
 }
 
 // Returns the indexes of two areas that are closer together than `distance`, the lower first.
 pub fn close_pair(areas: [Area], distance: Length) -> (Int, Int)? {
+  require distance >= 0
+  claim if result is none {
+    every i in 0..areas.size {
+      every j in 0..areas.size { i == j or areas[i].is_clear_of(areas[j], distance) }
+    }
+  }
+
   // From left to right, each area only has to be compared with those that start soon after it.
   var order = List.filled_by(areas.size, index => index)
   order.sort_by_int(index => areas[index].low.x)
+  prove every index in order { 0 <= index < areas.size }
+  prove every i in 0..areas.size { order.has(i) }
+  prove every a in 0..order.size {
+    every b in a..order.size { areas[order[a]].low.x <= areas[order[b]].low.x }
+  }
+
   for rank, index in order {
+    invariant every a in 0..rank {
+      every b in a + 1..order.size { areas[order[a]].is_clear_of(areas[order[b]], distance) }
+    }
+
     area = areas[index]
-    for other in order[rank + 1..] {
+    for later in rank + 1..order.size {
+      invariant every b in rank + 1..later { area.is_clear_of(areas[order[b]], distance) }
+
+      other = order[later]
       across = max(areas[other].low.x - area.high.x, 0)
-      if across >= distance { break }
+      if across >= distance {
+        prove every b in later..order.size { area.is_clear_of(areas[order[b]], distance) } by {
+          gaps_keep_clear(area, areas[order[b]], distance, across, 0)
+        }
+
+        break
+      }
+
       down = max(max(areas[other].low.y - area.high.y, area.low.y - areas[other].high.y), 0)
       if across * across + down * down < distance * distance {
         return (min(index, other), max(index, other))
       }
+
+      proof gaps_keep_clear(area, areas[other], distance, across, down)
     }
   }
 
