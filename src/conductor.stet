@@ -3,12 +3,14 @@
 // There's one clock for all the skaters, and it falls behind real time in two ways. A tick runs
 // long when its pulses outnumber the slots, and the clock waits when any skater lags behind its
 // mark.
+part proofs/conductor
+
 import ./coils { Coil, CoilSet, Pulse }
 import ./coloring
 import ./dance { Dance }
 import ./geometry { Length, Point, unit }
-import ./ice { Ice, Skater }
-import ./pond { tick_ms }
+import ./ice { Ice, Magnet, Skater }
+import ./pond { Reach, pulse_in, tick_ms }
 import ./route { Time, seconds_text }
 import ./steering
 import ./zones { Area, Zones }
@@ -27,8 +29,12 @@ const figure_width = unit
 // If the clock stands still for this many ticks, waiting longer won't help.
 const patience = 500
 
-// `clock` is the dance's time when the tick ends.
-pub data Tick { pulses: List<Pulse>, clock: Time }
+pub data Tick {
+  areas: List<Area>,     // All that each skater can cover.
+  choices: List<Coil?>,  // The coil that's meant for each skater.
+  pulses: List<Pulse>,
+  clock: Time,  // The dance's time when the tick ends.
+}
 
 // Why a dance can't be skated.
 pub data Trouble { time: Time, cause: Cause }
@@ -76,6 +82,7 @@ type Conductor {
   clock: Time = 0,
   ticks_waited: Int = 0,
 }
+  claim @ice.magnet.reach == @dance.pond.reach
 
 // Moves the clock on by a whole tick if everyone can keep up, and otherwise by less or not at all.
 fn Conductor.advance_clock(edit self) {
@@ -119,8 +126,78 @@ fn Conductor.wait(edit self) {
 }
 
 fn Conductor.play_tick(edit self, tolerance: Length) -> Tick {
+  // What's played is one planned tick, with every pulse in its own slot, and that's what's
+  // returned.
+  claim before Ice.play(_, pulse, _) {
+    last Conductor.plan_tick returned tick
+      and pulse == (tick.pulses.get(Ice.play.calls.size) else Pulse {})
+  }
+
+  claim if succeeds {
+    Conductor.plan_tick.calls.size == 1
+      and Conductor.plan_tick returned result
+      and Ice.play.calls.size == max(@dance.pond.slots, result.pulses.size)
+  }
+
+  // Wherever the skaters have got to when a pulse fires, each feels no coil but its own.
+  claim before Ice.play(ice, pulse, _) {
+    last Conductor.plan_tick returned tick and tick.tugs_nobody_else(ice, pulse)
+  }
+
+  // Nobody touches, before or after any slot.
+  claim before Ice.play(ice, _, _) { are_apart(ice.skaters) }
+  claim if succeeds { are_apart(@ice.skaters) }
+
   claim if succeeds {
     every pulse in result.pulses { pulse.coil_count() <= @dance.pond.supply }
+  }
+
+  tick = @plan_tick(tolerance)
+  spec start = @ice
+  for slot in 0..@dance.pond.slots_for(tick.pulses) {
+    invariant slot == Ice.play.calls.size
+    invariant tick.has_reached(start, slot, @ice)
+
+    spec earlier = @ice
+    proof slot_is_safe(tick, start, slot, earlier)
+    @ice.play(pulse_in(tick.pulses, slot), (index, coil) => {
+      // The claims above rule this out. It's kept for builds and tests that skip the proofs.
+      if tick.choices[index] != coil { panic("a pulse tugged a skater that it wasn't meant for") }
+    })
+
+    proof slot_keeps_areas(tick, start, slot, earlier, @ice)
+  }
+
+  proof slot_is_safe(tick, start, @dance.pond.slots_for(tick.pulses), @ice)
+  tick
+}
+
+fn Conductor.plan_tick(self, tolerance: Length) -> Tick {
+  claim if succeeds {
+    every pulse in result.pulses { pulse.coil_count() <= @dance.pond.supply }
+  }
+
+  claim if succeeds { result.is_safe_for(@ice) and result.clock == @clock }
+
+  // Each skater's coil is the one that steers it to its aim, and no crowd makes it lose that tug.
+  claim if succeeds {
+    every i, choice in result.choices {
+      contested = Zones.of(result.areas, @dance.pond.reach).contested
+      choice == steering.best_coil(
+        @ice.skaters[i],
+        @aims[i],
+        tolerance,
+        @dance.pond,
+        @ice.magnet,
+        contested,
+      )
+    }
+  }
+
+  claim if succeeds {
+    every choice in result.choices {
+      if choice is some(coil) { result.pulses.count(pulse => pulse.powers(coil)) == 1 }
+    }
   }
 
   pond = @dance.pond
@@ -134,17 +211,42 @@ fn Conductor.play_tick(edit self, tolerance: Length) -> Tick {
     steering.best_coil(@ice.skaters[index], @aims[index], tolerance, pond, @ice.magnet, contested)
   })
 
+  prove every i, choice in choices {
+    if choice is some(coil) {
+      zones.reaches(coil, areas[i], pond.reach) and not contested.has(coil)
+    }
+  } by {
+    if choice is some(coil) {
+      zones.no_coil_is_missed(areas[i], @ice.skaters[i].position, coil, pond.reach)
+    }
+  }
+
   var wanted = CoilSet {}
-  for choice in choices {
+  for done, choice in choices {
+    invariant every coil: Coil { wanted.has(coil) == choices[..done].has(coil) }
+
     if choice is some(coil) { wanted.add(coil) }
   }
 
   pulses = coloring.divide(wanted, guarded, pond.supply)
-  pond.each_slot(pulses, pulse => @ice.play(pulse, (index, coil) => {
-    if choices[index] != coil { panic("a pulse tugged a skater that it wasn't meant for") }
-  }))
+  proof only_choices_are_felt(areas, pond.reach, guarded, contested, choices, wanted, pulses)
+  Tick { areas, choices, pulses, clock: @clock }
+}
 
-  Tick { pulses, clock: @clock }
+// A figure is one coil wide. This doesn't use figure_width, so that cutting that breaks the proof.
+spec fn are_apart(skaters: [Skater]) -> Bool {
+  every i, skater in skaters {
+    every j, other in skaters {
+      i == j or not skater.position.is_within(unit, other.position)
+    }
+  }
+}
+
+// No two skaters have the same coil, and none feels any coil of the pulse but its own.
+spec fn Tick.tugs_nobody_else(self, ice: Ice, pulse: Pulse) -> Bool {
+  @choices.size == ice.skaters.size and every i, skater in ice.skaters {
+    ice.magnet.feels_only(skater.position, pulse, @choices[i])
+  }
 }
 
 fn Conductor.check_leash(self) {

@@ -44,3 +44,11 @@ test "a dance that can't be skated is refused, with the reason" {
   jump = "route jump 4\nat 0 1 1\nat 1 1 1\nat 1.001 18 1\nat 2 18 1\nskater Ada red jump"
   expect complaint("{pond}{jump}") == "at 1.00 s, Ada's route moves too abruptly to follow"
 }
+
+test "figures are a coil wide, and need a little more to be tugged in" {
+  still =
+    "pond 4 4 supply 1\nroute spot 1\nat 0 1 1\nskater Ada red spot\nskater Ben red spot shift"
+  expect complaint("{still} {each("1 0", "0 1", "1 1", "-1 1")}")
+    == "at 0.02 s, Ada and Ben would bump into each other"
+  expect complaint("{still} {each("2 0", "0 2")}") == "none"
+}

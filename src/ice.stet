@@ -128,6 +128,9 @@ pub inline fn Magnet.pull(self, position: Point, pulse: Pulse, on_tug: fn(Coil))
 pub type Ice { pub readonly skaters: List<Skater>, pub readonly magnet: Magnet, drag: Fraction }
 
 pub fn Ice.new(pond: Pond, homes: [Coil]) -> Ice {
+  claim result.magnet.reach == pond.reach
+  claim result.skaters == homes.map(home => Skater.standing_on(home))
+
   Ice {
     skaters: homes.map(home => Skater.standing_on(home)),
     magnet: Magnet.new(pond.reach),

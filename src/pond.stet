@@ -26,7 +26,7 @@ pub fn Pond.slots_for(self, pulses: [Pulse]) -> Size { max(@slots, pulses.size) 
 
 // Calls visit with what the drivers do in each slot of a tick.
 pub inline fn Pond.each_slot<E>(self, pulses: [Pulse], visit: fn(Pulse) fails E) {
-  for slot in 0..@slots_for(pulses) {
-    visit(if slot < pulses.size { pulses[slot] } else { Pulse {} })
-  }
+  for slot in 0..@slots_for(pulses) { visit(pulse_in(pulses, slot)) }
 }
+
+pub fn pulse_in(pulses: [Pulse], slot: Int) -> Pulse { pulses.get(slot) else Pulse {} }

@@ -20,6 +20,9 @@ pub fn best_coil(
     not contested.has(coil) and coil.column < pond.columns and coil.row < pond.rows
   }
 
+  claim if result is some(coil) { skater.position.is_within(magnet.reach, Point.of_coil(coil)) }
+  claim if skater.rest.is_within(tolerance, aim) { result is none }
+
   Skater { position, rest } = skater
   if rest.is_within(tolerance, aim) { return none }
 

@@ -12,11 +12,19 @@ pub data Area { low: Point, high: Point }
 // Returns all that a skater can cover in a tick, however long it runs. The skater only moves toward
 // its resting place, and its one tug moves that by at most max_tug.
 pub fn Area.swept_by(skater: Skater) -> Area {
+  claim result.has_room_for(skater)
+
   Skater { position, rest } = skater
   Area {
     low: Point { x: min(position.x, rest.x - max_tug), y: min(position.y, rest.y - max_tug) },
     high: Point { x: max(position.x, rest.x + max_tug), y: max(position.y, rest.y + max_tug) },
   }
+}
+
+pub spec fn Area.has_room_for(self, skater: Skater) -> Bool {
+  @holds(skater.position)
+    and @low.x + max_tug <= skater.rest.x <= @high.x - max_tug
+    and @low.y + max_tug <= skater.rest.y <= @high.y - max_tug
 }
 
 pub fn Area.holds(self, point: Point) -> Bool {
@@ -39,7 +47,7 @@ fn Area.columns_in_reach(self, row: Int, reach: Reach) -> u64 {
   mask
 }
 
-fn reaches(coil: Coil, area: Area, reach: Reach) -> Bool {
+pub fn reaches(coil: Coil, area: Area, reach: Reach) -> Bool {
   across = gap(coil.column * unit, area.low.x, area.high.x)
   down = gap(coil.row * unit, area.low.y, area.high.y)
   across * across + down * down < reach * reach
