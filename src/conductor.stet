@@ -54,38 +54,109 @@ pub fn Trouble.message(self) -> Text {
 
 // Calls visit with each tick, until every skater has finished and is at rest on its home coil.
 pub fn perform(dance: Dance, visit: fn(Tick)) {
-  homes = dance.dancers.map(dancer => dancer.home(dance.pond))
-  at_home = homes.map(home => Skater.standing_on(home))
-  var conductor = Conductor {
-    dance,
-    ice: Ice.new(dance.pond, homes),
-    aims: dance.dancers.map(dancer => dancer.mark(0)),
-  }
+  // Nothing else moves the skaters, and the dance doesn't stop early.
+  claim never uses Ice.play except [Conductor.play_tick]
+  claim never uses Conductor.play_tick except [Conductor.next_tick]
+  claim if succeeds { last Conductor.next_tick returned none }
 
-  while conductor.clock < dance.length {
-    conductor.advance_clock()
-    visit(conductor.play_tick(dancing_tolerance))
-    conductor.check_leash()
-  }
-
-  conductor.aims = at_home.map(skater => skater.position)
-  while conductor.ice.skaters != at_home {
-    conductor.wait()
-    visit(conductor.play_tick(tolerance: 0))
-  }
+  var conductor = Conductor.new(dance)
+  while conductor.next_tick() is some(tick) { visit(tick) }
 }
 
 type Conductor {
   dance: read Dance,
+  at_home: List<Skater>,
   ice: Ice,
   aims: List<Point>,
   clock: Time = 0,
   ticks_waited: Int = 0,
 }
   claim @ice.magnet.reach == @dance.pond.reach
+  claim @ice.skaters.size == @dance.dancers.size == @aims.size == @at_home.size
+  claim @clock <= @dance.length
+  claim if @clock < @dance.length { @aims_at_marks() }
+
+// Every skater is steered by the same clock.
+spec fn Conductor.aims_at_marks(self) -> Bool { are_marks(@aims, @dance, @clock) }
+
+spec fn are_marks(points: [Point], dance: Dance, time: Time) -> Bool {
+  points.size == dance.dancers.size and every i, dancer in dance.dancers {
+    if dancer.mark(time) returns mark { points[i] == mark }
+  }
+}
+
+fn Conductor.new(dance: Dance) -> Conductor {
+  claim result.clock == 0 and result.ice.skaters == result.at_home
+  claim result.at_home == dance.dancers.map(dancer => Skater.standing_on(dancer.home(dance.pond)))
+
+  homes = dance.dancers.map(dancer => dancer.home(dance.pond))
+  Conductor {
+    dance,
+    at_home: homes.map(home => Skater.standing_on(home)),
+    ice: Ice.new(dance.pond, homes),
+    aims: dance.dancers.map(dancer => dancer.mark(0)),
+  }
+}
+
+// Plans and plays one more tick, or returns none once the dance is over and everyone has settled.
+fn Conductor.next_tick(edit self) -> Tick? {
+  claim identical(@dance, old @dance) and @at_home == old @at_home
+
+  // The clock never runs backward or faster than full tempo.
+  claim old @clock <= @clock <= old @clock + tick_ms
+
+  // It hands on just the ticks that were played.
+  claim if succeeds {
+    Conductor.play_tick.calls.size == Int(result is not none)
+      and if result is some(tick) { Conductor.play_tick returned tick and tick.clock == @clock }
+  }
+
+  // Partners keep their relative timing, since everyone is near their mark for the same moment.
+  claim before Conductor.play_tick(conductor, _) {
+    if old @clock < conductor.dance.length { conductor.aims_at_marks() }
+  }
+
+  claim if succeeds and old @clock < @dance.length {
+    @aims_at_marks()
+      and every i, skater in @ice.skaters { skater.position.is_within(3 * unit / 4, @aims[i]) }
+  }
+
+  // It ends just when the whole dance has been skated, and everyone is at rest where they began.
+  claim if succeeds {
+    (result is none) == (old @clock == @dance.length and old @ice.skaters == @at_home)
+  }
+
+  if @clock < @dance.length {
+    @advance_clock()
+    tick = @play_tick(dancing_tolerance)
+    @check_leash()
+    return tick
+  }
+
+  if @ice.skaters == @at_home { return none }
+  @aims = @at_home.map(skater => skater.position)
+  @wait()
+  @play_tick(tolerance: 0)
+}
 
 // Moves the clock on by a whole tick if everyone can keep up, and otherwise by less or not at all.
 fn Conductor.advance_clock(edit self) {
+  require @clock < @dance.length
+  claim identical(self, Conductor {
+    ..old self,
+    aims: @aims,
+    clock: @clock,
+    ticks_waited: @ticks_waited,
+  })
+
+  claim old @clock <= @clock <= old @clock + tick_ms
+  claim @aims_at_marks()
+
+  // It waits for whoever lags.
+  claim if @clock != old @clock {
+    every i, skater in @ice.skaters { skater.rest.is_within(max_lag, @aims[i]) }
+  }
+
   var stride = min(tick_ms, @dance.length - @clock)
   while stride > 0 {
     if @marks_in_range(@clock + stride) is some(marks) {
@@ -102,6 +173,11 @@ fn Conductor.advance_clock(edit self) {
 }
 
 fn Conductor.marks_in_range(self, time: Time) -> List<Point>? {
+  claim if result is some(marks) {
+    are_marks(marks, @dance, time)
+      and every i, skater in @ice.skaters { skater.rest.is_within(max_lag, marks[i]) }
+  }
+
   var marks = List<Point>()
   for index, dancer in @dance.dancers {
     mark = dancer.mark(time)
@@ -151,6 +227,9 @@ fn Conductor.play_tick(edit self, tolerance: Length) -> Tick {
   claim if succeeds {
     every pulse in result.pulses { pulse.coil_count() <= @dance.pond.supply }
   }
+
+  claim identical(self, Conductor { ..old self, ice: @ice })
+  claim if succeeds { result.clock == @clock }
 
   tick = @plan_tick(tolerance)
   spec start = @ice
@@ -250,6 +329,8 @@ spec fn Tick.tugs_nobody_else(self, ice: Ice, pulse: Pulse) -> Bool {
 }
 
 fn Conductor.check_leash(self) {
+  claim succeeds == every i, skater in @ice.skaters { skater.position.is_within(leash, @aims[i]) }
+
   for index, skater in @ice.skaters {
     if not skater.position.is_within(leash, @aims[index]) { fail @trouble_for(index) }
   }

@@ -52,3 +52,38 @@ test "figures are a coil wide, and need a little more to be tugged in" {
     == "at 0.02 s, Ada and Ben would bump into each other"
   expect complaint("{still} {each("2 0", "0 2")}") == "none"
 }
+
+test "a skater that's over 0.75 from its mark stops the dance at once" {
+  // Halfway along the top, this route is a whole coil off the pond.
+  edge = "route edge 8\nat 0 2 0\nat 2 10 0\nat 4 10 8\nat 6 2 8\nskater Ada red edge ahead 1"
+  dance = dance_file.parse("pond 20 9 supply 4\n{edge}")
+  var conductor = Conductor.new(dance)
+  expect conductor.next_tick() fails Trouble { time: 0, cause: :off_pond("Ada") }
+}
+
+test "the leash is 0.75 of a coil, for every skater" {
+  still = "route spot 1\nat 0 1 1\nskater Ada red spot\nskater Ben red spot shift 7 0"
+  dance = dance_file.parse("pond 9 3 supply 1\n{still}")
+  var conductor = Conductor.new(dance)
+  index = each(0, 1)
+  conductor.aims[index].y += 3 * unit / 4 - 1
+  expect conductor.check_leash() succeeds
+  conductor.aims[index].y += 1
+  expect conductor.check_leash() fails Trouble { .. }
+}
+
+test "the clock waits for a sprinter, and a slow partner waits with it" {
+  routes = "route dash 2\nat 0 1 1\nat 1 38 1\nroute stroll 2\nat 0 1 8\nat 1 4 8\n"
+  dance = dance_file.parse("pond 40 10 supply 2\n{routes}skater A red stroll\nskater B red dash")
+  var conductor = Conductor.new(dance), ticks = 0
+  while conductor.clock < 1000 {
+    _ = conductor.next_tick()
+    ticks += 1
+  }
+
+  // They reach the far ends together, long after the stroller would have been back alone.
+  expect ticks > 200
+  for i, far_end in [Coil { column: 4, row: 8 }, Coil { column: 38, row: 1 }] {
+    expect conductor.ice.skaters[i].position.is_within(unit / 2, Point.of_coil(far_end))
+  }
+}

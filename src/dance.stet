@@ -15,6 +15,18 @@ pub data Dance { pond: Pond, dancers: List<Dancer>, length: Time }
 // Returns where the dancer should be at a time on the dance's clock.
 pub fn Dancer.mark(self, time: Int) -> Point { @route.at(time + @ahead).plus(@shift) }
 
+// Two dancers on one route skate the same figure, exactly as far apart in time as they were asked
+// to.
+pub proof fn partners_keep_their_lead(leader: Dancer, follower: Dancer, time: Time) {
+  require identical(leader.route, follower.route), leader.ahead >= follower.ahead
+  claim if leader.mark(time) returns first {
+    if follower.mark(time + leader.ahead - follower.ahead) returns second {
+      first.x - leader.shift.x == second.x - follower.shift.x
+        and first.y - leader.shift.y == second.y - follower.shift.y
+    }
+  }
+}
+
 // Returns the coil that the dancer starts and ends on, which is the nearest to its first mark.
 pub fn Dancer.home(self, pond: Pond) -> Coil {
   start = @mark(0)
