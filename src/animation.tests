@@ -221,3 +221,23 @@ test "the timeline follows the dance's clock, and is orange where it's slowed" {
     }
   }
 }
+
+test "the film loops forever" {
+  var file = List<u8>()
+  film(Show.plan(dance_file.parse(trio)), bytes => file.extend(bytes))
+  expect file.contains(concat(["NETSCAPE2.0", [3, 1, 0, 0, 0]]))
+}
+
+test "a skater faces the way that it's going" {
+  text = "pond 6 3 supply 1\nroute line 4\nat 0 1 1\nat 2 4 1\nskater Ada green line"
+  movie = movie_of(Show.plan(dance_file.parse(text)))
+
+  // Its eye is toward the front of its head, which is 21 pixels above the skates.
+  (frame, heading) = each((25, 1), (75, -1))
+  (x, _) = center_of(:green, movie.frames[frame], movie.width)
+  (_, y) = pixel_at(Place { x: 0.0, y: 1.0 })
+  eye = List
+    .filled_by(21, i => i - 10)
+    .first_where(offset => movie.color(frame, (x + offset, y - 21)) is :ink)
+  expect eye is some(offset) and offset.sign() == heading
+}

@@ -87,3 +87,27 @@ test "the clock waits for a sprinter, and a slow partner waits with it" {
     expect conductor.ice.skaters[i].position.is_within(unit / 2, Point.of_coil(far_end))
   }
 }
+
+// Returns the clock after each tick that was played, whether or not the dance was then refused.
+fn clocks_of(text: Str) -> List<Int> {
+  var clocks = List<Int>()
+  perform(dance_file.parse(text), tick => clocks.push(tick.clock)) catch Trouble(_) {}
+  clocks
+}
+
+test "a dance is refused once its clock has stood still for 500 ticks" {
+  jump = "route jump 4\nat 0 1 1\nat 1 1 1\nat 1.001 18 1\nat 2 18 1\nskater Ada red jump"
+  expect clocks_of("pond 20 3 supply 1\n{jump}")[50..] == List.filled(500, 1000)
+}
+
+test "settling is given 500 ticks" {
+  still = "route spot 1\nat 0 0.6 0.6\nskater Ada red spot\nskater Ben red spot shift 3.83 1.85"
+  expect clocks_of("pond 6 4 supply 1 reach 3\n{still}").count(clock => clock == 1000) == 1 + 500
+}
+
+test "short waits don't add up to a refusal" {
+  routes = "route dash 0.6\nat 0 1 1\nat 0.3 38 1\nroute spot 6\nat 0 1 8\n"
+  ticks = ticks_of("pond 40 9 supply 1\n{routes}skater Ada red dash\nskater Ben red spot")
+  clocks = ticks.map(tick => tick.clock).filter(clock => clock < 6000)
+  expect clocks.size - Set.of(clocks).size > 500
+}

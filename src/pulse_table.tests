@@ -69,3 +69,16 @@ test "impossible contents are refused, even with the right checksum" {
   contents[index] = u8(byte)
   expect decode(with_checksum(contents)) fails :malformed
 }
+
+test "the header has the pond's size and slots" (pond: Pond) {
+  bytes = Builder.new(pond).finish()
+  Table { columns, rows, slots, .. } = Table.open(bytes)
+  expect (columns, rows, slots) == (pond.columns, pond.rows, pond.slots)
+}
+
+test "a table from another version is refused, even with the right checksum" {
+  var contents = sample()
+  contents.truncate(contents.size - checksum_size)
+  contents[4] = each(0, 2)
+  expect decode(with_checksum(contents)) fails :other_version
+}

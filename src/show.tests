@@ -95,3 +95,44 @@ test "a crowded dance keeps every rule, or is refused for crowding" (
 
   expect referee.broken_rule(crowded, planned) is none
 }
+
+test "the report's totals are the table's" {
+  planned = show_of(each(village, snowflake))
+  Dance { pond, length, .. } = planned.dance
+  var dancing = 0, settling = 0, pulse_count = 0, most_coils = 0
+  opened = pulse_table.Table.open(planned.table_bytes)
+  opened.each_tick((tick, pulses) => {
+    slots = max(pulses.size, pond.slots)
+    if tick > 0 and planned.clocks[tick - 1] == length {
+      settling += slots
+    } else {
+      dancing += slots
+    }
+
+    pulse_count += pulses.size
+    most_coils = max(most_coils, pulses.map(pulse => pulse.coil_count()).max() else 0)
+  })
+
+  played = seconds_text(20 * dancing / pond.slots)
+  settled = seconds_text(20 * settling / pond.slots)
+  expect planned.report()[..3] == [
+    "{seconds_text(length)} of dance plays in {played}, and settles in {settled}",
+    "{pulse_count.with_commas()} pulses in {opened.tick_count.with_commas()} ticks",
+    "at most {most_coils} of the supply's {pond.supply} coils powered at once",
+  ]
+}
+
+test "a second is slowed if it plays at under 90% of full tempo" {
+  // With 9 slots, a delay of 1000 is a ninth of a second, which leaves exactly 90%.
+  still = show_of("pond 2 2 supply 1 slots 9\nroute spot 4\nat 0 0 0\nskater A red spot")
+  expect Show { ..still, delays: [1000, 1001, 0, 9000] }.slow_passages() == [
+    Passage { start: 1000, end: 2000, percent: 89 },
+    Passage { start: 3000, end: 4000, percent: 50 },
+  ]
+}
+
+test "waiting for a sprinter is reported as slowing, though no tick runs long" {
+  planned = show_of("pond 40 3 supply 1\nroute dash 2\nat 0 1 1\nat 1 38 1\nskater A red dash")
+  ticks = 1 + planned.clocks.count(clock => clock < 2000)
+  expect planned.slow_passages() == [Passage { start: 0, end: 2000, percent: 100 * 100 / ticks }]
+}

@@ -7,9 +7,10 @@ example=$(dirname "$0")/../examples/village.pond
 [ "$(head -c 6 village.gif)" = GIF89a ]
 grep -q '^slowed to' report
 
-# The same dance always gives the same table.
-"$PROGRAM" build "$example" --table second.pulses > /dev/null
+# The same dance always gives the same table and the same animation.
+"$PROGRAM" build "$example" --table second.pulses --animation second.gif > /dev/null
 cmp first.pulses second.pulses
+cmp village.gif second.gif
 
 # No pulse in the table powers more than the example's six coils, and some power exactly that.
 "$PROGRAM" list first.pulses > listing
