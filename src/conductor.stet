@@ -235,6 +235,8 @@ fn Conductor.play_tick(edit self, tolerance: Length) -> Tick {
   spec start = @ice
   for slot in 0..@dance.pond.slots_for(tick.pulses) {
     invariant slot == Ice.play.calls.size
+
+    // Everyone is still in their area, which is all that the plan relies on.
     invariant tick.has_reached(start, slot, @ice)
 
     spec earlier = @ice
@@ -247,7 +249,6 @@ fn Conductor.play_tick(edit self, tolerance: Length) -> Tick {
     proof slot_keeps_areas(tick, start, slot, earlier, @ice)
   }
 
-  proof slot_is_safe(tick, start, @dance.pond.slots_for(tick.pulses), @ice)
   tick
 }
 

@@ -107,8 +107,6 @@ pub inline fn Magnet.pull(self, position: Point, pulse: Pulse, on_tug: fn(Coil))
 
   if pulse.columns & columns.mask() == 0 { return total }
   for row in rows.first..rows.end {
-    invariant @has_summed(position, pulse, 0, row, total)
-
     if not has_line(pulse.rows, row) { continue }
     for column in columns.first..columns.end {
       invariant @has_summed(position, pulse, column, row, total)
@@ -116,7 +114,6 @@ pub inline fn Magnet.pull(self, position: Point, pulse: Pulse, on_tug: fn(Coil))
       if not has_line(pulse.columns, column) { continue }
       coil = Coil { column, row }
       tug = @tug(position, coil) else continue
-      prove @feels(position, pulse, coil)
       total = total.plus(tug)
       on_tug(coil)
     }

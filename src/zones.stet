@@ -130,12 +130,6 @@ pub fn close_pair(areas: [Area], distance: Length) -> (Int, Int)? {
   // From left to right, each area only has to be compared with those that start soon after it.
   var order = List.filled_by(areas.size, index => index)
   order.sort_by_int(index => areas[index].low.x)
-  prove every index in order { 0 <= index < areas.size }
-  prove every i in 0..areas.size { order.has(i) }
-  prove every a in 0..order.size {
-    every b in a..order.size { areas[order[a]].low.x <= areas[order[b]].low.x }
-  }
-
   for rank, index in order {
     invariant every a in 0..rank {
       every b in a + 1..order.size { areas[order[a]].is_clear_of(areas[order[b]], distance) }
@@ -143,8 +137,6 @@ pub fn close_pair(areas: [Area], distance: Length) -> (Int, Int)? {
 
     area = areas[index]
     for later in rank + 1..order.size {
-      invariant every b in rank + 1..later { area.is_clear_of(areas[order[b]], distance) }
-
       other = order[later]
       across = max(areas[other].low.x - area.high.x, 0)
       if across >= distance {

@@ -67,35 +67,6 @@ proof fn only_choices_are_felt(
   }
 
   claim tugs_only(choices, pulses, areas, reach)
-
-  prove every area in areas {
-    every coil: Coil {
-      if zones.reaches(coil, area, reach) { guarded.has(coil) }
-    }
-  }
-
-  prove every i, area in areas {
-    every j, choice in choices {
-      if choice is some(coil) and zones.reaches(coil, area, reach) { i == j }
-    }
-  } by {
-    if choice is some(coil) { two_count_twice(areas, coil, reach, i, j) }
-  }
-
-  prove every pulse in pulses {
-    every coil: Coil {
-      if pulse.powers(coil) and guarded.has(coil) { choices.has(coil) }
-    }
-  }
-}
-
-proof fn two_count_twice(areas: [Area], coil: Coil, reach: Reach, i: Int, j: Int) {
-  require 0 <= i < areas.size, 0 <= j < areas.size
-  claim if i != j
-      and zones.reaches(coil, areas[i], reach)
-      and zones.reaches(coil, areas[j], reach) {
-    areas.count(area => zones.reaches(coil, area, reach)) >= 2
-  }
 }
 
 // Once this many slots have been played, each skater is still in its area, and its resting place
@@ -123,14 +94,12 @@ proof fn slot_is_safe(tick: Tick, start: Ice, played: Int, now: Ice) {
   claim are_apart(now.skaters)
 
   pulse = pulse_in(tick.pulses, played)
-  prove every i, skater in now.skaters { tick.areas[i].holds(skater.position) }
   prove every i, skater in now.skaters {
     every coil: Coil {
       if now.magnet.feels(skater.position, pulse, coil) { tick.choices[i] == coil }
     }
   } by {
     if now.magnet.feels(skater.position, pulse, coil) {
-      prove 0 <= played < tick.pulses.size
       zones.no_coil_is_missed(tick.areas[i], skater.position, coil, now.magnet.reach)
     }
   }
@@ -170,16 +139,6 @@ proof fn skater_keeps_area(
   claim tick.keeps_to_area(i, start, played + 1, next)
 
   if tick.choices[i] is some(coil) and pulse_in(tick.pulses, played).powers(coil) {
-    prove played < tick.pulses.size
-    prove every slot in 0..played { not tick.pulses[slot].powers(coil) } by {
-      fires_twice(tick.pulses, coil, slot, played)
-    }
-  }
-}
-
-proof fn fires_twice(pulses: [Pulse], coil: Coil, i: Int, j: Int) {
-  require 0 <= i < j < pulses.size
-  claim if pulses[i].powers(coil) and pulses[j].powers(coil) {
-    pulses.count(pulse => pulse.powers(coil)) >= 2
+    prove every slot in 0..played { not tick.pulses[slot].powers(coil) }
   }
 }

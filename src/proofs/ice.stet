@@ -7,23 +7,15 @@ proof fn tug_is_small(magnet: Magnet, offset: Int, slack: Int) {
 
   reach = magnet.reach
   gain = magnet.gain
-  fraction = (slack * gain) >> (2 * fraction_bits)
 
   // u * (1 - u * u) peaks near 7 / 12, and its tangent there keeps it under 343 / 864.
   square_keeps_sign(12 * offset - 7 * reach, 6 * offset + 7 * reach)
-  prove offset * slack <= offset * (reach * reach - offset * offset)
-  prove offset * reach * reach >= 0
-  prove 864 * offset * slack <= 343 * reach * reach * reach
   prove 864 * offset * slack * gain <= 343 * reach * reach * reach * gain
-  prove fraction * unit * unit <= slack * gain
-  prove offset * fraction * unit * unit <= offset * slack * gain
 }
 
 proof fn square_keeps_sign(root: Int, factor: Int) {
   require factor >= 0
   claim root * root * factor >= 0
-
-  prove root * root >= 0
 }
 
 // `total` has the tugs of the coils that come before this column and row, in reading order.

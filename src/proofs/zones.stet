@@ -12,9 +12,6 @@ proof fn gaps_keep_clear(area: Area, other: Area, distance: Length, across: Int,
         not mine.is_within(distance, theirs) and not theirs.is_within(distance, mine)
       }
     }
-  } by {
-    square_is_smaller(across, mine.x - theirs.x)
-    square_is_smaller(down, mine.y - theirs.y)
   }
 }
 
