@@ -141,8 +141,9 @@ pub inline fn Ice.play(edit self, pulse: Pulse, on_tug: fn(Int, Coil)) {
   claim every index, skater in @skaters { @magnet.moves(old @skaters[index], pulse, skater) }
 
   for index, edit skater in @skaters {
-    skater.rest =
-      skater.rest.plus(@magnet.pull(skater.position, pulse, coil => on_tug(index, coil)))
+    // Most slots tug nobody, and skipping the sum for those is measurably faster.
+    pull = @magnet.pull(skater.position, pulse, coil => on_tug(index, coil))
+    if pull != Point {} { skater.rest = skater.rest.plus(pull) }
     skater.glide(@drag)
   }
 }
