@@ -55,6 +55,7 @@ pub fn Trouble.message(self) -> Text {
 // Calls visit with each tick, until every skater has finished and is at rest on its home coil.
 pub fn perform(dance: Dance, visit: fn(Tick)) {
   // Nothing else moves the skaters, and the dance doesn't stop early.
+  claim never uses Ice.new except [Conductor.new]
   claim never uses Ice.play except [Conductor.play_tick]
   claim never uses Conductor.play_tick except [Conductor.next_tick]
   claim if succeeds { last Conductor.next_tick returned none }
