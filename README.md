@@ -48,28 +48,46 @@ A dance needs room, or it may be refused with the skaters' names and the time:
   0.25 apart. They always are if the skaters start `reach` + 1.7 apart.
 - A waypoint may be on the pond's edge, but a smooth curve through it can swing outside. It may go 0.2
   of a coil past the outermost coils. A leg between two pauses is straight.
+- A route mustn't leap by more than about 0.2 of a coil in a millisecond.
 
 On one core, ten minutes of dance for 400 skaters on the largest pond is planned in about 3 seconds.
 
 ## How sure it is
 
-**Proved:**
-- No pulse that's planned powers more coils than the supply allows, stray crossings included.
-- Dividing a tick into pulses powers each chosen coil exactly once, and no other guarded coil.
-- The guarded coils include every one within reach of anywhere in a skater's area for the tick.
-  Steering never chooses a coil that's marked as reaching two skaters' areas, and all such coils are
-  marked. That a skater stays in its area is only tested.
-- No bytes can crash the decoding of a table's header or of a tick.
+All of this is about the simulated pond, and none has been tried on hardware.
 
-**Checked on every run,** before anything is written:
-- In each pulse, at the skaters' simulated positions, nobody feels any coil but their own.
-- The skaters' areas stay at least a coil apart.
-- After each tick, everyone is within 0.75 of a coil of their place on the shared clock, until the
-  dance is over and they settle.
-- The table only ends once everyone is at rest exactly where they began.
+**Proved,** of every tick that the planner plays (the claims are in src/conductor.stet):
+- Wherever the skaters have got to when a pulse fires, each feels no coil but the one that was chosen
+  for it, and no two have the same coil.
+- However crowded the tick, each skater's coil is fired, exactly once. The skater may have glided out
+  of that coil's reach by then, and steering then starts from where it really is.
+- No pulse powers more coils than the supply allows, stray crossings included.
+- Skaters are at least a coil apart, before and after every slot. That's ensured by refusing any tick
+  in which they could come closer.
+- Until the dance is over, everyone is steered to their place at the same time on one clock. It never
+  runs backward or faster than full tempo, and only moves on when nobody lags.
+- Planning ends only when the clock has run out, and everyone is at rest exactly where they began.
 
-**Only tested:** the physics, the routes, reading a dance, that a table reads back as it was planned,
-the animation, and that a dance with enough room isn't refused. A separate, brute-force simulator
-replays the tables of the examples and of random dances, and checks the supply, the tugs, the spacing,
-the timing and the ending. All of this is about the simulated pond, and none has been tried on
-hardware.
+It's also proved that two skaters on one route have the same places, exactly their `ahead` apart in
+time and their `shift` apart on the pond, and that no bytes can crash the decoding of a table's header
+or of a tick.
+
+**Where the proofs stop.** They're about the ticks that the planner hands on, and not about the bytes
+that those are then written as. They don't say that a dance is accepted, or that planning finishes or
+can't crash. They take as given a skater's place on its route, its home coil, the distance between two
+points, and which coils a pulse powers and how many. Those are only tested.
+
+**Checked on every run,** before anything is written: after each tick, everyone is within 0.75 of a
+coil of their place on the shared clock, until the dance is over and they settle. A dance that fails
+this is refused. It's proved that the check can't be skipped.
+
+**Only tested:**
+- The table. A separate, brute-force referee replays the tables of the examples and of random dances,
+  and checks the supply, the tugs, the spacing, the timing and the ending. It has its own physics, and
+  its own reading of the dance file and its routes, but shares the program's reader of tables.
+- The animation. Each frame's skaters, tracks, coils, lamps and timeline are compared with the
+  referee's replay, on a few small dances.
+- That a dance with the room described above isn't refused. Random dances try the spacing with none to
+  spare, along the pond's edges too. Curving off the pond is tried with a lone skater.
+- The formula for a tug, how well steering chooses, the routes, reading a dance, the report, and how
+  files are written.
