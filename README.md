@@ -65,7 +65,8 @@ All of this is about the simulated pond, and none has been tried on hardware.
 - Skaters are at least a coil apart, before and after every slot. That's ensured by refusing any tick
   in which they could come closer.
 - Until the dance is over, everyone is steered to their place at the same time on one clock. It never
-  runs backward or faster than full tempo, and only moves on when nobody lags.
+  runs backward or faster than full tempo, and only moves on to a time if everyone is headed within
+  0.3 of a coil of their place for it.
 - Planning ends only when the clock has run out, and everyone is at rest exactly where they began.
 
 It's also proved that two skaters on one route have the same places, exactly their `ahead` apart in

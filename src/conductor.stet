@@ -155,7 +155,7 @@ fn Conductor.advance_clock(edit self) {
 
   // It waits for whoever lags.
   claim if @clock != old @clock {
-    every i, skater in @ice.skaters { skater.rest.is_within(max_lag, @aims[i]) }
+    every i, skater in @ice.skaters { skater.rest.is_within(3 * unit / 10, @aims[i]) }
   }
 
   var stride = min(tick_ms, @dance.length - @clock)
