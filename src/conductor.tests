@@ -111,3 +111,14 @@ test "short waits don't add up to a refusal" {
   clocks = ticks.map(tick => tick.clock).filter(clock => clock < 6000)
   expect clocks.size - Set.of(clocks).size > 500
 }
+
+test "a skater visits a waypoint that it would leave again within a tick" {
+  dart = "route dart 2\nat 0 1 1\nat 1 1 1\nat 1.01 2.2 1\nat 1.02 1 1\nskater Ada red dart"
+  dance = dance_file.parse("pond 9 3 supply 1\n{dart}")
+  var conductor = Conductor.new(dance), farthest = 0
+  while conductor.next_tick() is not none {
+    farthest = max(farthest, conductor.ice.skaters[0].position.x)
+  }
+
+  expect farthest > 17 * unit / 10
+}
