@@ -80,16 +80,21 @@ pub fn broken_rule(text: Str, planned: Show) -> Text? {
   }
 
   var figures = copy start, clock = 0
+  var widest_miss = 0.0  // Of the marks at the times that the clock has passed over.
   for tick, pulses in ticks_of(planned) {
     before = copy figures
     if play_tick(edit figures, pulses, dance, _ => {}) is some(rule) { return rule }
     if clock == length { continue }
     if not (clock <= planned.clocks[tick] <= clock + 20) { return "the clock jumped" }
-    clock = planned.clocks[tick]
+    earlier = replace(edit clock, planned.clocks[tick])
     for i, figure in figures {
       mark = dance.parts[i].mark(clock)
       if in_coils(figure.x, figure.y).distance(mark) >= 0.75 { return "out of step" }
       headed = in_coils(before[i].rest_x, before[i].rest_y)
+      for passed in earlier + 1..clock {
+        widest_miss = max(widest_miss, headed.distance(dance.parts[i].mark(passed)))
+      }
+
       if headed.distance(mark) < 0.1 - rounding
           and headed != in_coils(figure.rest_x, figure.rest_y) {
         return "a skater was tugged while it was on course"
@@ -97,6 +102,7 @@ pub fn broken_rule(text: Str, planned: Show) -> Text? {
     }
   }
 
+  if widest_miss >= 0.5 { return "part of a route was left out" }
   if clock != length { return "the dance was cut short" }
   if figures != start { return "it didn't end as it began" }
   none

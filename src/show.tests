@@ -96,6 +96,24 @@ test "a crowded dance keeps every rule, or is refused for crowding" (
   expect referee.broken_rule(crowded, planned) is none
 }
 
+test "no part of a route is left out, however quickly it's over" (seed: u64, reach: ReachTenths) {
+  var rng = random.new(seed), waypoints = "", lap = 0
+  for _ in 0..2 + rng.below(8) {
+    waypoints.add("at {lap}e-3 {2000 + rng.below(1500)}e-3 {2000 + rng.below(1500)}e-3\n")
+    lap += [5, 10, 20, 5 + rng.below(30)][rng.below(4)]
+  }
+
+  pond = "pond 7 7 supply 1 reach {reach}e-1 slots {1 + rng.below(6)}"
+  text = "{pond}\nroute r {lap}e-3\n{waypoints}skater A red r ahead {rng.below(lap)}e-3"
+  dance = dance_file.parse(text)
+  planned = Show.plan(dance) catch trouble {
+    expect trouble.cause is :too_abrupt(_)
+    return
+  }
+
+  expect referee.broken_rule(text, planned) is none
+}
+
 test "the report's totals are the table's" {
   planned = show_of(each(village, snowflake))
   Dance { pond, length, .. } = planned.dance
