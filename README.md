@@ -86,6 +86,8 @@ this is refused. It's proved that the check can't be skipped.
 - The table. A separate, brute-force referee replays the tables of the examples and of random dances,
   and checks the supply, the tugs, the spacing, the timing and the ending. It has its own physics, and
   its own reading of the dance file and its routes, but shares the program's reader of tables.
+- That no part of a route is left out between the times on which the clock lands. The referee checks
+  that everyone is headed within half a coil of their place at every millisecond.
 - The animation. Each frame's skaters, tracks, coils, lamps and timeline are compared with the
   referee's replay, on a few small dances.
 - That a dance with the room described above isn't refused. Random dances try the spacing with none to

@@ -160,7 +160,7 @@ fn Conductor.advance_clock(edit self) {
 
   var stride = min(tick_ms, @dance.length - @clock)
   while stride > 0 {
-    if @marks_in_range(@clock + stride) is some(marks) {
+    if @marks_in_range(@clock + stride) is some(marks) and not @would_cut_a_corner(stride) {
       @aims = marks
       @clock += stride
       @ticks_waited = 0
@@ -187,6 +187,19 @@ fn Conductor.marks_in_range(self, time: Time) -> List<Point>? {
   }
 
   marks
+}
+
+// A quick route can go out and come back within one stride, so the marks on the way count too.
+fn Conductor.would_cut_a_corner(self, stride: Int) -> Bool {
+  for index, dancer in @dance.dancers {
+    var part = stride - dancer.route.look_interval
+    while part > 0 {
+      if not @ice.skaters[index].rest.is_within(max_lag, dancer.mark(@clock + part)) { return true }
+      part -= dancer.route.look_interval
+    }
+  }
+
+  false
 }
 
 fn Conductor.wait(edit self) {

@@ -12,7 +12,16 @@ pub data Waypoint { time: Time, place: Point }
 // The cubic Bézier curve from one waypoint to the next.
 type Curve { start: Time, duration: Time, points: [Point; 4] }
 
-pub type Route { pub readonly lap: Time, curves: List<Curve> }
+pub type Route {
+  pub readonly lap: Time,
+
+  // Looking at the route every this many milliseconds misses no place by more than max_unseen.
+  pub readonly look_interval: Int,
+
+  curves: List<Curve>,
+}
+
+const max_unseen = unit / 6
 
 // The last waypoint leads back to the first, which is reached again after `lap`.
 pub fn Route.new(waypoints: [Waypoint], lap: Time) -> Route {
@@ -29,7 +38,8 @@ pub fn Route.new(waypoints: [Waypoint], lap: Time) -> Route {
     Curve { start: waypoints[i].time, duration, points: [from, leaving, arriving, to] }
   })
 
-  Route { lap, curves }
+  look_interval = curves.map(curve => curve.look_interval()).min() else panic("there's a waypoint")
+  Route { lap, look_interval, curves }
 }
 
 // Returns the place at any time from 0 on, going around as many laps as that takes.
@@ -45,6 +55,17 @@ fn Curve.at(self, done: Fraction) -> Point {
   [a, b, c, d] = @points
   middle = b.toward(c, done)
   a.toward(b, done).toward(middle, done).toward(middle.toward(c.toward(d, done), done), done)
+}
+
+// At its fastest, a Bézier curve would cover three times its longest side in its whole duration.
+fn Curve.look_interval(self) -> Int {
+  var longest = 0
+  for i in 0..3 {
+    side = @points[i + 1].minus(@points[i])
+    longest = max(longest, side.x.abs() + side.y.abs())
+  }
+
+  if longest == 0 { max_time } else { max(max_unseen * @duration / (3 * longest), 1) }
 }
 
 fn time_to_next(waypoints: [Waypoint], i: Int, lap: Time) -> Time {
