@@ -122,3 +122,16 @@ test "a skater visits a waypoint that it would leave again within a tick" {
 
   expect farthest > 17 * unit / 10
 }
+
+test "a skater that's blocked at the pond's edge is told who's in the way" {
+  // Its route is never over 0.07 off the pond.
+  edge = "route edge 40\nat 0 2 0\nat 10 16 0\nat 20 16 0.5\nat 30 2 0.5\nroute spot 40\nat 0 9 0.6"
+  expect complaint("pond 20 9 supply 4\n{edge}\nskater Ada red edge\nskater Ben red spot")
+    == "at 4.02 s, Ada is too close to Ben for any coil to pull just one of them"
+}
+
+test "a leap isn't blamed on a neighbor who has left enough room" {
+  jump = "route jump 4\nat 0 1 1\nat 1 1 1\nat 1.001 18 1\nat 2 18 1\nroute spot 4\nat 0 1 4.5"
+  expect complaint("pond 20 9 supply 4\n{jump}\nskater Ada red jump\nskater Ben red spot")
+    == "at 1.00 s, Ada's route moves too abruptly to follow"
+}
