@@ -207,12 +207,11 @@ fn Conductor.wait(edit self) {
   if @ticks_waited <= patience { return }
 
   is_dancing = @clock < @dance.length
-  lags = List.filled_by(@aims.size, index => {
-    goal = if is_dancing { @dance.dancers[index].mark(@clock + 1) } else { @aims[index] }
-    @ice.skaters[index].rest.squared_distance(goal)
-  })
-
-  fail @trouble_for(lags.find_max_by(lag => lag) else panic("only a skater can hold up the dance"))
+  goals = if is_dancing { @dance.dancers.map(dancer => dancer.mark(@clock + 1)) } else { @aims }
+  lags =
+    List.filled_by(goals.size, index => @ice.skaters[index].rest.squared_distance(goals[index]))
+  slowest = lags.find_max_by(lag => lag) else panic("only a skater can hold up the dance")
+  fail @trouble_for(slowest, goals[slowest])
 }
 
 fn Conductor.play_tick(edit self, tolerance: Length) -> Tick {
@@ -347,24 +346,32 @@ fn Conductor.check_leash(self) {
   claim succeeds == every i, skater in @ice.skaters { skater.position.is_within(leash, @aims[i]) }
 
   for index, skater in @ice.skaters {
-    if not skater.position.is_within(leash, @aims[index]) { fail @trouble_for(index) }
+    if not skater.position.is_within(leash, @aims[index]) { fail @trouble_for(index, @aims[index]) }
   }
 }
 
-// Works out why a skater can't get to its aim.
-fn Conductor.trouble_for(self, index: Int) -> Trouble {
+// Works out why a skater can't get to its goal. The way there has three parts, and the longest gets
+// the blame: to its aim as far as the pond goes, out from the pond, and from that aim to the goal.
+fn Conductor.trouble_for(self, index: Int, goal: Point) -> Trouble {
   name = @name(index)
-  position = @ice.skaters[index].position
+  Skater { position, rest } = @ice.skaters[index]
+  aim = @aims[index]
+  aim_on_pond = @dance.pond.nearest_to(aim)
+  held_back = rest.squared_distance(aim_on_pond)
+  outside = aim_on_pond.squared_distance(aim)
+  leap = aim.squared_distance(goal)
+
   neighbor = List
     .filled_by(@aims.size, other => other)
     .filter(other => other != index)
     .min_by(other => @ice.skaters[other].position.squared_distance(position))
 
-  cause: Cause = if not @dance.pond.holds(@aims[index]) {
-    :off_pond(name)
-  } else if neighbor is some(other)
+  cause: Cause = if held_back > max(outside, leap)
+      and neighbor is some(other)
       and @ice.skaters[other].position.is_within(2 * @dance.pond.reach + leash, position) {
     :too_close(name, @name(other))
+  } else if outside > leap {
+    :off_pond(name)
   } else {
     :too_abrupt(name)
   }

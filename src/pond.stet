@@ -21,6 +21,10 @@ pub fn Pond.holds(self, point: Point) -> Bool {
   0 <= point.x <= (@columns - 1) * unit and 0 <= point.y <= (@rows - 1) * unit
 }
 
+pub fn Pond.nearest_to(self, point: Point) -> Point {
+  Point { x: point.x.clamp(0, (@columns - 1) * unit), y: point.y.clamp(0, (@rows - 1) * unit) }
+}
+
 // A tick with spare slots idles through them. One with too many pulses runs long, for everyone.
 pub fn Pond.slots_for(self, pulses: [Pulse]) -> Size { max(@slots, pulses.size) }
 
