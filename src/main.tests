@@ -87,3 +87,11 @@ test "files that are missing, wrong or in the way" with scenarios {
 test "whatever fails, the table is whole or isn't there" with scenarios {
   with_tool(() => check_all_or_nothing("build moving -t t", reads: ["list t"]))
 }
+
+test "naming one file for both outputs leaves it as it was" with scenarios {
+  with_tool(() => {
+    write_file("out", "last week's film")
+    expect run_command("build still -t out -a out") == refusal(2, "out would replace out")
+    expect read_file_bytes("out") == "last week's film".bytes
+  })
+}
