@@ -95,3 +95,17 @@ test "naming one file for both outputs leaves it as it was" with scenarios {
     expect read_file_bytes("out") == "last week's film".bytes
   })
 }
+
+test "whichever files are named, a refused build changes none that was there" with scenarios {
+  dance = each("still", "typo")
+  table_name = each("still", "old", "./old", "new")
+  film_name = each("./still", "old", "other", "new")
+  files = [("still", still), ("typo", "pond"), ("old", "an old file"), ("other", "another")]
+  scenarios.run(main, autostart: false, files: files.map(x => (x.0, x.1.bytes)), () => {
+    names = Set.of([dance, table_name, film_name].map(name => name.trim_prefix("./")))
+    exit_code = run_command("build {dance} -t {table_name} -a {film_name}").exit_code
+    expect (exit_code == 0) == (dance == "still" and names.size == 3)
+    if exit_code == 0 { return }
+    for (name, contents) in files { expect read_file_bytes(name) == contents.bytes }
+  })
+}
