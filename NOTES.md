@@ -25,5 +25,6 @@
 - A dance is refused once its clock has stood still for 500 ticks, or settling has taken that long.
 - A passage is reported as slowed, by whole seconds, when it plays at under 90% of full tempo.
 - A refused dance writes nothing. Each file is replaced whole or not at all, the table first.
-- An output never replaces the dance file, and the animation never replaces the table.
+- An output never replaces the dance file, and the animation never replaces the table. Such a command
+  changes no file that was there, though it leaves the table if both outputs name one new file.
 - The same dance always gives the same table and the same animation.

@@ -40,8 +40,7 @@ fn unwritable(error: io.Error) -> Failure { Failure { exit_code: 3, message: "{e
 
 fn build(source: cli.File, outputs: Outputs) {
   text = io.read_text(source.path()) catch error { fail unreadable(error) }
-  if outputs.table is some(file) { refuse_to_replace(source, file) }
-  if outputs.animation is some(file) { refuse_to_replace(source, file) }
+  refuse_clashes(source, outputs)
 
   dance = dance_file.parse(text) catch mistake {
     fail bad_input("{source.text()}:{mistake.line}: {mistake.message}")
@@ -56,14 +55,22 @@ fn build(source: cli.File, outputs: Outputs) {
   }
 
   if outputs.animation is some(file) {
-    // Two names can only be compared once the file exists.
-    if outputs.table is some(table_file) { refuse_to_replace(table_file, file) }
+    // Two names can only be compared once the file exists, and the table may be new.
+    refuse_clashes(source, outputs)
     io.save_with(file.path(), add => animation.film(planned, add)) catch error {
       fail unwritable(error)
     }
   }
 
   for line in planned.report() { Console.print(printf.replace_control_chars(line)) }
+}
+
+fn refuse_clashes(source: cli.File, outputs: Outputs) {
+  if outputs.table is some(file) { refuse_to_replace(source, file) }
+  if outputs.animation is some(file) {
+    refuse_to_replace(source, file)
+    if outputs.table is some(table_file) { refuse_to_replace(table_file, file) }
+  }
 }
 
 fn refuse_to_replace(kept: cli.File, output: cli.File) {
