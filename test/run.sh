@@ -17,3 +17,12 @@ cmp village.gif second.gif
 most=$(awk '$1 == "tick" { n = split($6, c, ",") * split($8, r, ","); if (n > most) most = n }
   END { print most }' listing)
 [ "$most" = 6 ]
+
+# A report or a listing that doesn't fit on the disk exits with 3, like any other output.
+status=0
+"$PROGRAM" build "$example" > /dev/full 2> complaint || status=$?
+[ "$status" = 3 ]
+status=0
+"$PROGRAM" list first.pulses > /dev/full 2> complaint || status=$?
+[ "$status" = 3 ]
+grep -q '^pond: ' complaint
