@@ -62,7 +62,11 @@ fn build(source: cli.File, outputs: Outputs) {
     }
   }
 
-  for line in planned.report() { Console.print(printf.replace_control_chars(line)) }
+  io.with_stdout(
+    add => for line in planned.report() { add("{printf.replace_control_chars(line)}\n") }
+  ) catch error {
+    fail unwritable(error)
+  }
 }
 
 fn refuse_clashes(source: cli.File, outputs: Outputs) {
@@ -82,18 +86,21 @@ fn refuse_to_replace(kept: cli.File, output: cli.File) {
 
 fn list(file: cli.File) {
   bytes = io.read(file.path()) catch error { fail unreadable(error) }
-  print_table(bytes) catch damaged { fail bad_input("{file.text()}: {damaged.message}") }
+  io.with_stdout(add => print_table(bytes, add)) catch failure {
+    fail match failure {
+      pulse_table.Damaged(damaged) => bad_input("{file.text()}: {damaged.message}")
+      io.Error(error) => unwritable(error)
+    }
+  }
 }
 
-fn print_table(bytes: [u8]) {
+fn print_table(bytes: [u8], add: fn([u8]) fails io.Error) {
   opened = Table.open(bytes)
   Table { columns, rows, slots, tick_count, .. } = opened
-  Console.print("columns {columns} rows {rows} slots {slots} ticks {tick_count}")
+  add("columns {columns} rows {rows} slots {slots} ticks {tick_count}\n")
   opened.each_tick(
     (tick, pulses) => for slot, pulse in pulses {
-      Console.print(
-        "tick {tick} slot {slot} columns {numbers(pulse.columns)} rows {numbers(pulse.rows)}"
-      )
+      add("tick {tick} slot {slot} columns {numbers(pulse.columns)} rows {numbers(pulse.rows)}\n")
     }
   )
 }
