@@ -48,7 +48,9 @@ A dance needs room, or it may be refused with the skaters' names and the time:
   0.25 apart. They always are if the skaters start `reach` + 1.7 apart.
 - A waypoint may be on the pond's edge, but a smooth curve through it can swing outside. It may go 0.2
   of a coil past the outermost coils. A leg between two pauses is straight.
-- A route mustn't leap by more than about 0.2 of a coil in a millisecond.
+- A route needs to stay under 20 coils a second. No skater can go faster than 8, so the dance is slowed
+  well before that. A faster route is usually just slowed more, but it can need more room, and one that
+  leaps by about 0.2 of a coil in a millisecond can be refused even for a lone skater.
 
 On one core, ten minutes of dance for 400 skaters on the largest pond is planned in about 3 seconds.
 
@@ -91,6 +93,6 @@ this is refused. It's proved that the check can't be skipped.
 - The animation. Each frame's skaters, tracks, coils, lamps and timeline are compared with the
   referee's replay, on a few small dances.
 - That a dance with the room described above isn't refused. Random dances try the spacing with none to
-  spare, along the pond's edges too. Curving off the pond is tried with a lone skater.
+  spare, along the pond's edges and at the top speed too. Curving off the pond is tried with a lone skater.
 - The formula for a tug, how well steering chooses, the routes, reading a dance, the report, and how
   files are written.

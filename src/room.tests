@@ -129,3 +129,45 @@ test "a skater can go around the very edge of the pond, and come to rest in any 
 
   expect_skated("{text}skater A red rim")
 }
+
+// A route may move this far in a millisecond.
+const max_leap = 20
+
+test "partners who keep just far enough apart can go at 20 coils a second, at short reaches" (
+  seed: u64,
+) {
+  var rng = random.new(seed)
+  reach = 1250 + up_to(250, edit rng)
+  gap = reach + route_margin
+  across = rng.below(gap + 1)
+  down = (gap * gap - across * across).isqrt() + 1
+  lean = rng.below(2) * across
+
+  // Between two pauses, a skater's top speed is 1.5 times its mean. The first pause is at home.
+  var waypoints = "", time = 0
+  stops = [(0, 0)] + List.filled_by(4, _ => (up_to(3000, edit rng), up_to(3000, edit rng)))
+  for i, (x, y) in stops {
+    waypoints.add("at {time}e-3 {x}e-3 {y}e-3\nat {time + 10}e-3 {x}e-3 {y}e-3\n")
+    (next_x, next_y) = stops[(i + 1) % stops.size]
+    distance = ((next_x - x).pow(2) + (next_y - y).pow(2)).isqrt() + 1
+    time += 10 + (3 * distance).ceil_div(2 * max_leap)
+  }
+
+  expect_skated(
+    pond_line((across + 3000).round_up(1000), (down + 3000).round_up(1000), reach, edit rng)
+      + "route r {time}e-3\n{waypoints}"
+      + "skater A red r shift {lean}e-3 0\nskater B red r shift {across - lean}e-3 {down}e-3\n"
+  )
+}
+
+test "a faster route can be refused, though it has the room" {
+  // It moves up to 0.13 of a coil in a millisecond, and the skaters are just over 2.5 apart.
+  stops = ["0 0", "2.356 0.833", "2.018 0", "0 2.649"]
+  var text = "pond 5 6 supply 3 reach 1.25\nroute r 0.168\n"
+  for i, stop in stops {
+    text.add("at {42 * i}e-3 {stop}\nat {42 * i + 10}e-3 {stop}\n")
+  }
+
+  expect refusal("{text}skater A red r shift 1.137 0\nskater B red r shift 0 2.228")
+    == "at 0.10 s, A is too close to B for any coil to pull just one of them"
+}
