@@ -14,7 +14,7 @@ optional. In the GIF, an amber coil is pulling a skater, a violet one is a harml
 slowed passages are orange on the timeline. The table's format is at the top of src/pulse_table.stet.
 
 It exits with 1 for a dance or a table that it refuses, 2 for a wrong command line or a file that it
-can't read, and 3 for a file that it can't write.
+can't read, and 3 for a file or printed output that it can't write.
 
 ## Writing a dance
 
@@ -61,8 +61,9 @@ All of this is about the simulated pond, and none has been tried on hardware.
 **Proved,** of every tick that the planner plays (the claims are in src/conductor.stet):
 - Wherever the skaters have got to when a pulse fires, each feels no coil but the one that was chosen
   for it, and no two have the same coil.
-- However crowded the tick, each skater's coil is fired, exactly once. The skater may have glided out
-  of that coil's reach by then, and steering then starts from where it really is.
+- However crowded the tick, each coil that was chosen is fired, exactly once. A skater gets no coil if
+  all that would help could reach a neighbor too, and it may have glided out of its coil's reach by the
+  time that it fires. Either way, steering carries on from where it really is.
 - No pulse powers more coils than the supply allows, stray crossings included.
 - Skaters are at least a coil apart, before and after every slot. That's ensured by refusing any tick
   in which they could come closer.
@@ -75,10 +76,10 @@ It's also proved that two skaters on one route have the same places, exactly the
 time and their `shift` apart on the pond, and that no bytes can crash the decoding of a table's header
 or of a tick.
 
-**Where the proofs stop.** They're about the ticks that the planner hands on, and not about the bytes
-that those are then written as. They don't say that a dance is accepted, or that planning finishes or
-can't crash. They take as given a skater's place on its route, its home coil, the distance between two
-points, and which coils a pulse powers and how many. Those are only tested.
+**Where the proofs stop.** They're about the ticks that the planner plays, and not about passing
+those on to the table or writing them as bytes. They don't say that a dance is accepted, or that
+planning finishes or can't crash. They take as given a skater's place on its route, its home coil, the
+distance between two points, and which coils a pulse powers and how many. Those are only tested.
 
 **Checked on every run,** before anything is written: after each tick, everyone is within 0.75 of a
 coil of their place on the shared clock, until the dance is over and they settle. A dance that fails
@@ -94,5 +95,5 @@ this is refused. It's proved that the check can't be skipped.
   referee's replay, on a few small dances.
 - That a dance with the room described above isn't refused. Random dances try the spacing with none to
   spare, along the pond's edges and at the top speed too. Curving off the pond is tried with a lone skater.
-- The formula for a tug, how well steering chooses, the routes, reading a dance, the report, and how
-  files are written.
+- The formula for a tug, how well steering chooses, the routes, reading a dance, the report, the reason
+  that a refusal gives, and how files are written.

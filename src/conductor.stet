@@ -335,7 +335,7 @@ spec fn are_apart(skaters: [Skater]) -> Bool {
   }
 }
 
-// No two skaters have the same coil, and none feels any coil of the pulse but its own.
+// No skater feels any coil of the pulse but its own.
 spec fn Tick.tugs_nobody_else(self, ice: Ice, pulse: Pulse) -> Bool {
   @choices.size == ice.skaters.size and every i, skater in ice.skaters {
     ice.magnet.feels_only(skater.position, pulse, @choices[i])
