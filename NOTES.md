@@ -1,19 +1,7 @@
 # Notes
 
 ## Open questions
-- **What counts as an unintended coil?** The spec doesn't say whether one skater's own coil may also
-  reach its neighbor. Here it may not, since that tugs the wrong figure too.
-- **What if slowing down doesn't help?** Two routes can pass so close that no coil can pull one
-  skater without the other. Here that dance is refused, with the names and the time. It isn't
-  rerouted.
-- **Should a skater start somewhere other than the nearest coil, if that makes room?** Here it doesn't,
-  so two skaters whose routes keep far enough apart can be refused at the first or the last moment.
-  Choosing other homes would accept more dances, but would move where some figures stand.
-- **May a tug miss?** A skater can glide out of its coil's reach before that coil's turn in the tick.
-  Here that's let go, and later ticks make it up. Choosing only coils that can't miss would prevent it,
-  but would leave steering fewer to choose from.
-- **What are the real pond's numbers?** The spec gives no hardware. The pull of a coil, the drag of
-  the ice and the tick of 20 ms are made up, and have to be measured before a table drives real coils.
+None.
 
 ## Rules that must always hold
 1. No skater is tugged by a coil that wasn't meant for it.
@@ -22,10 +10,19 @@
 4. Skaters never bump into each other.
 5. The dance ends exactly as it began, so it can repeat all day.
 6. The animation shows what the pulse table really does.
+7. A timing moves partners by exactly the same amount, never beyond their leeway, and moves nobody else.
+8. The chosen timing has room at every millisecond.
+9. A timed dance gives the same table and animation as that dance with the chosen times written in.
 
 ## Other rules
+- A skater's own coil may not reach its neighbor, since that tugs the wrong figure too.
+- If slowing down can't make room, the dance is refused, with the names and the time. It isn't rerouted.
+- A tug may miss, if the skater glides out of reach before its coil's turn. Later ticks make it up.
+- The pull of a coil, the drag of the ice and the tick of 20 ms are made up, and have to be measured
+  before a table drives real coils.
 - A skater gets at most one tug in a tick, and none while it's headed within 0.1 of a coil of its mark.
-- A skater starts on the coil nearest to its first mark, so a dance may begin with a short wait.
+- A skater starts on the coil nearest to its first mark, even if another would make more room, so a
+  dance may begin with a short wait.
 - Two skaters can start on coils that are closer together than their routes ever are. If they would
   touch there, the dance is refused at its first moment, and if they can't settle, at its last.
 - No part of a route is left out, however brief. It slows the dance, or the dance is refused.
@@ -37,3 +34,11 @@
 - An output never replaces the dance file, and the animation never replaces the table. Such a command
   changes no file that was there, though it leaves the table if both outputs name one new file.
 - The same dance always gives the same table and the same animation.
+- A dance's milliseconds run from 0 to the one before its length, which is 0 again.
+- Tightness is measured between the places that steering uses, which are in 65,536ths of a coil. So a
+  shift of 1.3 is a hair under 1.3, and `check` cuts it to 1.2.
+- `check` orders stretches by their first millisecond, and not by the hundredths that it prints.
+- A party's members all get a "moved" line, even one whose change is a whole number of its laps.
+- A skater with `leeway 0` is a party that can't move, so it still needs room.
+- If planning refuses a timed dance, no other timing is tried.
+- The search counts its work and not the time, so a dance that it gives up on is the same on any machine.
