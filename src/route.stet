@@ -10,13 +10,23 @@ pub fn seconds_text(ms: Int) -> Text { "{ms / 1000}.{(ms % 1000 / 10).zero_pad(2
 pub data Waypoint { time: Time, place: Point }
 
 // The cubic Bézier curve from one waypoint to the next.
-type Curve { start: Time, duration: Time, points: [Point; 4] }
+type Curve {
+  start: Time,
+  duration: Time,
+  points: [Point; 4],
+  speed: Int,     // The most that x or y can change in a millisecond.
+  odometer: Int,  // The route's odometer at the start.
+}
 
 pub type Route {
   pub readonly lap: Time,
 
   // Looking at the route every this many milliseconds misses no place by more than max_unseen.
   pub readonly look_interval: Int,
+
+  // The corners of a box that the route never leaves.
+  pub readonly low: Point,
+  pub readonly high: Point,
 
   curves: List<Curve>,
 }
@@ -28,18 +38,26 @@ pub fn Route.new(waypoints: [Waypoint], lap: Time) -> Route {
   require waypoints.size > 0, waypoints[0].time == 0, waypoints[waypoints.size - 1].time < lap
   require every i in 1..waypoints.size { waypoints[i - 1].time < waypoints[i].time }
 
-  curves = List.filled_by(waypoints.size, i => {
+  var curves = List<Curve>(), odometer = 0, low = waypoints[0].place, high = low
+  for i in 0..waypoints.size {
     next = (i + 1) % waypoints.size
     duration = time_to_next(waypoints, i, lap)
     from = waypoints[i].place
     to = waypoints[next].place
     leaving = from.plus(handle(waypoints, i, lap, duration))
     arriving = to.minus(handle(waypoints, next, lap, duration))
-    Curve { start: waypoints[i].time, duration, points: [from, leaving, arriving, to] }
-  })
+    points = [from, leaving, arriving, to]
+    speed = top_speed(points, duration)
+    curves.push(Curve { start: waypoints[i].time, duration, points, speed, odometer })
+    odometer += speed * duration
+    for point in points {
+      low = Point { x: min(low.x, point.x), y: min(low.y, point.y) }
+      high = Point { x: max(high.x, point.x), y: max(high.y, point.y) }
+    }
+  }
 
   look_interval = curves.map(curve => curve.look_interval()).min() else panic("there's a waypoint")
-  Route { lap, look_interval, curves }
+  Route { lap, look_interval, low, high, curves }
 }
 
 // Returns the place at any time from 0 on, going around as many laps as that takes.
@@ -47,9 +65,24 @@ pub fn Route.at(self, time: Int) -> Point {
   require time >= 0
 
   in_lap = time % @lap
-  curve = @curves[@curves.partition_point(each => each.start <= in_lap) - 1]
+  curve = @curves[@curve_index(in_lap)]
   curve.at((in_lap - curve.start) * unit / curve.duration)
 }
+
+// Between any two times, neither x nor y changes by more than this reading does.
+pub fn Route.odometer(self, time: Int) -> Int {
+  require time >= 0
+
+  in_lap = time % @lap
+  whole_lap = @curves[@curves.size - 1].odometer_at(@lap)
+  time / @lap * whole_lap + @curves[@curve_index(in_lap)].odometer_at(in_lap)
+}
+
+fn Route.curve_index(self, in_lap: Int) -> Int {
+  @curves.partition_point(each => each.start <= in_lap) - 1
+}
+
+fn Curve.odometer_at(self, in_lap: Int) -> Int { @odometer + (in_lap - @start) * @speed }
 
 fn Curve.at(self, done: Fraction) -> Point {
   [a, b, c, d] = @points
@@ -66,6 +99,19 @@ fn Curve.look_interval(self) -> Int {
   }
 
   if longest == 0 { max_time } else { max(max_unseen * @duration / (3 * longest), 1) }
+}
+
+// Curve.at takes three rounds of steps between points, and each can add to the speed. Rounding can
+// lengthen a side by 4 in all, and add 2 to the speed in each round.
+fn top_speed(points: [Point; 4], duration: Time) -> Int {
+  var longest = 0
+  for i in 0..3 {
+    side = points[i + 1].minus(points[i])
+    longest = max(longest, max(side.x.abs(), side.y.abs()))
+  }
+
+  if longest == 0 { return 0 }
+  3 * (((longest + 4) * unit.ceil_div(duration)).ceil_div(unit) + 2)
 }
 
 fn time_to_next(waypoints: [Waypoint], i: Int, lap: Time) -> Time {

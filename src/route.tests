@@ -39,4 +39,34 @@ test "the same place twice is a pause" {
   expect Route.new(stops, 5000).at(each(1000, 1500, 2999)) == stops[1].place
 }
 
+test "a route stays in its box, and never outruns its odometer" (
+  first: Leg,
+  others: List<Leg>,
+  pace: u8,
+  start: Time,
+) {
+  var waypoints = List<Waypoint>(), lap = 0
+  for leg in [first] + others.first_items(20) {
+    waypoints.push(waypoint(lap, leg.column, leg.row))
+    lap += 1 + leg.gap % [3, 200, 100_000][pace % 3]
+  }
+
+  route = Route.new(waypoints, lap)
+  for time in start..start + 1000 {
+    Point { x, y } = route.at(time)
+    expect route.low.x <= x <= route.high.x and route.low.y <= y <= route.high.y
+    step = route.at(time + 1).minus(route.at(time))
+    expect max(step.x.abs(), step.y.abs()) <= route.odometer(time + 1) - route.odometer(time)
+  }
+}
+
+test "the odometer stops for a pause, and isn't far above a steady speed" {
+  stops = [waypoint(0, 0, 0), waypoint(1000, 5, 5), waypoint(3000, 5, 5), waypoint(4000, 9, 0)]
+  pausing = Route.new(stops, 5000)
+  expect pausing.odometer(1000) == pausing.odometer(3000)
+
+  steady = Route.new(List.filled_by(4, i => waypoint(1000 * i, 2 * i, 0)), 6000)
+  expect 2 * unit <= steady.odometer(2000) - steady.odometer(1000) < 5 * unit / 2
+}
+
 expect seconds_text(61_050) == "61.05 s"
