@@ -15,6 +15,8 @@ pub data Dance { pond: Pond, dancers: List<Dancer>, length: Time }
 // Returns where the dancer should be at a time on the dance's clock.
 pub fn Dancer.mark(self, time: Int) -> Point { @route.at(time + @ahead).plus(@shift) }
 
+pub fn Dancer.odometer(self, time: Int) -> Int { @route.odometer(time + @ahead) }
+
 // Two dancers on one route skate the same figure, exactly as far apart in time as they were asked
 // to.
 pub proof fn partners_keep_their_lead(leader: Dancer, follower: Dancer, time: Time) {

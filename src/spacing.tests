@@ -1,0 +1,68 @@
+import random
+import ./dance_file
+import ./random_village
+
+test "skipping finds the same time as looking at every millisecond" (seed: u64) {
+  var rng = random.new(seed)
+  length = [60, 1200, 6000][rng.below(3)]
+  var text = random_village.pond_and_routes(2 + rng.below(12), length, edit rng)
+  for number in 0..3 {
+    text.add("{random_village.skater(number, length, edit rng)}\n")
+  }
+
+  dance = dance_file.parse(text)
+  (a, b) = (dance.dancers[1], dance.dancers[2])
+  distances = List.filled_by(length, time => a.mark(time).squared_distance(b.mark(time)))
+  least = distances.min() else panic("a dance has a length")
+  most = distances.max() else panic("a dance has a length")
+
+  // All but the first two are only just met, or only just missed.
+  bands = [
+    Band.roomy(dance.pond),
+    Band { low: (3 * least + most) / 4, high: (least + 3 * most) / 4 },
+    Band { low: least, high: most + 1 },
+    Band { low: least + 1, high: most + 1 },
+    Band { low: least, high: most },
+  ]
+
+  for band in bands {
+    from = rng.below(2) * rng.below(length)
+    var work = 0
+    expected = distances[from..].find_where(squared => not band.holds(squared))
+    expect first_outside(a, b, band, from, length, edit work) == expected.map(at => from + at)
+  }
+}
+
+fn first_tight(text: Str, edit work: Int) -> Int? {
+  dance = dance_file.parse("pond 64 64 supply 1\n{text}")
+  first_outside(
+    dance.dancers[0],
+    dance.dancers[1],
+    Band.roomy(dance.pond),
+    0,
+    dance.length,
+    edit work,
+  )
+}
+
+test "one tight millisecond in a whole day is found, in a few looks" {
+  dart = "route r 86400\nat 0 1 1\nat 70000 1 1\nat 70000.001 60 60\nat 70000.002 1 1\n"
+  var work = 0
+  expect first_tight("{dart}route s 86400\nat 0 60 61\nskater A red r\nskater B red s", edit work)
+    == 70_000_001
+  expect work < 1000
+}
+
+test "exactly reach + 1.25 apart isn't tight" {
+  pair = "route r 1\nat 0 1.1 1\nat 0.5 9 4\nskater A red r\nskater B red r shift"
+  var work = 0
+  expect first_tight("{pair} 2.75 0", edit work) is none
+  expect first_tight("{pair} 2.749 0", edit work) == 0
+}
+
+test "starting tight goes by the coils, and exactly reach + 0.25 apart isn't" {
+  (reach, expected) = each(("1.75", false), ("1.751", true))
+  still = "route r 1\nat 0 0.5 1\nskater A red r\nskater B red r shift 2.999 0"
+  dance = dance_file.parse("pond 9 9 supply 1 reach {reach}\n{still}")
+  expect start_tight(dance.dancers[0], dance.dancers[1], dance.pond) == expected
+}
