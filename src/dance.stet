@@ -30,10 +30,12 @@ pub proof fn partners_keep_their_lead(leader: Dancer, follower: Dancer, time: Ti
 }
 
 // Returns the coil that the dancer starts and ends on, which is the nearest to its first mark.
-pub fn Dancer.home(self, pond: Pond) -> Coil {
-  start = @mark(0)
+pub fn Dancer.home(self, pond: Pond) -> Coil { @nearest_coil(0, pond) }
+
+pub fn Dancer.nearest_coil(self, time: Int, pond: Pond) -> Coil {
+  place = @mark(time)
   Coil {
-    column: (start.x + unit / 2).floor_div(unit).clamp(0, pond.columns - 1),
-    row: (start.y + unit / 2).floor_div(unit).clamp(0, pond.rows - 1),
+    column: (place.x + unit / 2).floor_div(unit).clamp(0, pond.columns - 1),
+    row: (place.y + unit / 2).floor_div(unit).clamp(0, pond.rows - 1),
   }
 }

@@ -1,4 +1,5 @@
 // pond build DANCE [--table FILE] [--animation FILE]
+// pond check DANCE
 // pond list TABLE
 //
 // It exits with 1 if the input is wrong, 2 if the command line is or a file can't be read, and 3 if
@@ -9,15 +10,18 @@ import printf
 import system
 import ./animation
 import ./coils { each_line }
+import ./dance { Dance }
 import ./dance_file
 import ./pulse_table { Table }
 import ./show { Show }
+import ./survey { Survey }
 
 // Plans the coil pulses for a magnetic skating pond.
 type Command =
   // plan a dance, report its timing and write the files asked for
   | build(dance: cli.File, Outputs)
-  | list(table: cli.File)  // print the pulses in a table
+  | check(dance: cli.File)  // show where a dance is tight, without planning it
+  | list(table: cli.File)   // print the pulses in a table
 
 data Outputs {
   table: cli.File?,      // write the pulse table here
@@ -42,10 +46,7 @@ fn build(source: cli.File, outputs: Outputs) {
   text = io.read_text(source.path()) catch error { fail unreadable(error) }
   refuse_clashes(source, outputs)
 
-  dance = dance_file.parse(text) catch mistake {
-    fail bad_input("{source.text()}:{mistake.line}: {mistake.message}")
-  }
-
+  dance = parse(source, text)
   planned = Show.plan(dance) catch trouble {
     fail bad_input("{source.text()}: {trouble.message()}")
   }
@@ -62,12 +63,30 @@ fn build(source: cli.File, outputs: Outputs) {
     }
   }
 
-  io.with_stdout(
-    add => for line in planned.report() { add("{printf.replace_control_chars(line)}\n") }
-  ) catch error {
+  io.with_stdout(add => for line in planned.report() { add(printable(line)) }) catch error {
     fail unwritable(error)
   }
 }
+
+fn check(source: cli.File) {
+  text = io.read_text(source.path()) catch error { fail unreadable(error) }
+  dance = parse(source, text)
+  found = Survey.of(dance)
+  io.with_stdout(add => {
+    found.each_line(line => add(printable(line)))
+    if found.is_clear() { add("everyone has room\n") }
+  }) catch error {
+    fail unwritable(error)
+  }
+}
+
+fn parse(source: cli.File, text: Str) -> Dance {
+  dance_file.parse(text) catch mistake {
+    fail bad_input("{source.text()}:{mistake.line}: {mistake.message}")
+  }
+}
+
+fn printable(line: Str) -> Text { "{printf.replace_control_chars(line)}\n" }
 
 fn refuse_clashes(source: cli.File, outputs: Outputs) {
   if outputs.table is some(file) { refuse_to_replace(source, file) }
@@ -123,6 +142,7 @@ fn main() -> u8 {
 fn run(command: Command) {
   match command {
     :build(source, outputs) => build(source, outputs)
+    :check(source) => check(source)
     :list(file) => list(file)
   }
 }

@@ -109,3 +109,50 @@ test "whichever files are named, a refused build changes none that was there" wi
     for (name, contents) in files { expect read_file_bytes(name) == contents.bytes }
   })
 }
+
+const crossing = """
+  pond 24 18 supply 4
+  route across 12
+    at 0  2.2  8.3
+    at 3 11.3  6.2
+    at 6 20.8  8.3
+    at 9 11.3 10.2
+  route down 12
+    at 0 11.8  1.3
+    at 3 14.2  8.2
+    at 6 11.8 15.7
+    at 9  9.3  8.2
+
+  """
+
+fn expect_command(command: Str, dance: Str, expected: CommandResult) {
+  with_tool(() => {
+    write_file("d.pond", dance)
+    expect run_command("{command} d.pond") == expected
+  })
+}
+
+fn printed(lines: [Str], exit_code: Int = 0) -> CommandResult {
+  CommandResult { exit_code, stdout: "{lines.join("\n")}\n" }
+}
+
+test "check shows where a dance is tight, and still exits with 0" with scenarios {
+  dance = "{crossing}skater Ada red across\nskater Ben blue down ahead 6.65\n"
+  expect_command("check", dance, printed([
+    "Ada and Ben are tight from 2.08 s to 3.31 s, down to 1.3 apart, near column 10, row 6",
+    "Ada and Ben are tight from 8.00 s to 9.01 s, down to 1.8 apart, near column 13, row 10",
+  ]))
+}
+
+test "check says when everyone has room" with scenarios {
+  expect_command("check", moving, printed(["everyone has room"]))
+}
+
+test "check fails as build does for a mistake or a missing file" with scenarios {
+  with_tool(() => {
+    write_file("typo", "{still}skater Ben red stop")
+    expect run_command("check typo") == refusal(1, "typo:5: there's no route called stop")
+    expect run_command("check x") == refusal(2, "\"x\": no such file or folder")
+    expect run_command("check still --table t").exit_code == 2
+  })
+}
