@@ -7,10 +7,20 @@ import ./route { Route, Time }
 pub type Coat = red | orange | yellow | green | blue | purple | pink | black
 
 // A dancer follows its route `ahead` of the clock, and moved by `shift`.
-pub data Dancer { name: Text, coat: Coat, route: Frozen<Route>, ahead: Time, shift: Point }
+pub data Dancer {
+  name: Text,
+  coat: Coat,
+  route: Frozen<Route>,
+  ahead: Time,
+  shift: Point,
+  party: Size?,  // A position in the dance's parties.
+}
+
+// Dancers whose `ahead` may be changed, all by one amount.
+pub data Party { leader: Text, leeway: Time }
 
 // Every route's lap divides the length, so they all close together.
-pub data Dance { pond: Pond, dancers: List<Dancer>, length: Time }
+pub data Dance { pond: Pond, dancers: List<Dancer>, parties: List<Party>, length: Time }
 
 // Returns where the dancer should be at a time on the dance's clock.
 pub fn Dancer.mark(self, time: Int) -> Point { @route.at(time + @ahead).plus(@shift) }

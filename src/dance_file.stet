@@ -1,6 +1,6 @@
 // Reads the text that describes a dance. README.md has the format.
 import ./coils { Side, Supply, max_side }
-import ./dance { Coat, Dance, Dancer }
+import ./dance { Coat, Dance, Dancer, Party }
 import ./geometry { Length, Point, unit }
 import ./pond { Pond, Reach, Slots, max_slots }
 import ./route { Route, Time, Waypoint }
@@ -70,11 +70,29 @@ fn Sketch.add_waypoint(edit self, edit words: Words, pond: Pond) {
 }
 
 // A skater's line. Its route may come later in the file.
-type Entry { line: Int, name: Text, coat: Coat, route: Text, ahead: Time, shift: Point }
+type Entry { line: Int, name: Text, coat: Coat, route: Text, ahead: Time, shift: Point, role: Role }
+
+type Role = alone | leads(leeway: Time) | joins(leader: Text)
 
 fn Entry.mistake(self, take message: Text) -> Mistake { Mistake { line: @line, message } }
 
-// Gives each skater its route.
+// Returns the position of the skater's party, which is added if the skater leads it.
+fn Entry.enroll(self, edit parties: List<Party>) -> Size? {
+  match @role {
+    :alone => none
+    :leads(leeway) => {
+      parties.push(Party { leader: @name, leeway })
+      parties.size - 1
+    }
+    :joins(leader) => {
+      position = parties.find_where(party => party.leader == leader)
+        else fail @mistake("{leader} has to be an earlier skater with leeway")
+      position
+    }
+  }
+}
+
+// Gives each skater its route and its party.
 fn cast(pond: Pond, sketches: Map<Text, Sketch>, entries: [Entry]) -> Dance {
   var routes = Map<Text, Frozen<Route>>()
   for name, sketch in sketches {
@@ -86,6 +104,7 @@ fn cast(pond: Pond, sketches: Map<Text, Sketch>, entries: [Entry]) -> Dance {
   }
 
   var dancers = List<Dancer>(), names = Set<Text>(), length: Time = 0
+  var parties = List<Party>()
   for entry in entries {
     Entry { name, coat, ahead, shift, .. } = entry
     if not names.add(name) { fail entry.mistake("there's already a skater called {name}") }
@@ -96,7 +115,8 @@ fn cast(pond: Pond, sketches: Map<Text, Sketch>, entries: [Entry]) -> Dance {
     }
 
     path = routes.get(entry.route) else panic("every sketch has become a route")
-    dancers.push(Dancer { name, coat, route: path, ahead, shift })
+    party = entry.enroll(edit parties)
+    dancers.push(Dancer { name, coat, route: path, ahead, shift, party })
     length = max(length, path.lap)
   }
 
@@ -104,7 +124,7 @@ fn cast(pond: Pond, sketches: Map<Text, Sketch>, entries: [Entry]) -> Dance {
     fail entries[index].mistake("this route's lap has to divide evenly into the longest lap")
   }
 
-  Dance { pond, dancers, length }
+  Dance { pond, dancers, parties, length }
 }
 
 // The words of one line, which are read from the left.
@@ -148,7 +168,12 @@ fn Words.entry(edit self) -> Entry {
   route_name = @word("a route's name")
   ahead = if @eat("ahead") { @time("a time") } else { 0 }
   shift = if @eat("shift") { @point() } else { Point {} }
-  Entry { line: @line, name, coat, route: route_name, ahead, shift }
+  Entry { line: @line, name, coat, route: route_name, ahead, shift, role: @role() }
+}
+
+fn Words.role(edit self) -> Role {
+  if @eat("leeway") { return :leads(@time("the leeway")) }
+  if @eat("with") { :joins(@word("a skater's name")) } else { :alone }
 }
 
 fn Words.side(edit self, what: Str) -> Side {

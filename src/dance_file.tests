@@ -3,8 +3,8 @@ import ./coils { Coil }
 const pair = """
   # Two partners.
   pond 12 8 supply 4 reach 1.75 slots 3
-  skater Ada red line
-  skater Ben blue line ahead 2 shift -0.25 3.5
+  skater Ada red line leeway 1.5
+  skater Ben blue line ahead 2 shift -0.25 3.5 with Ada
 
   route line 4   # There and back.
     at 0 1 1
@@ -75,6 +75,30 @@ test "mistakes in a skater" {
   expect complaint("{head}skater A red r shift -2 0") == "4: the shift takes A off the pond"
   expect complaint("{head}route s 4\nat 0 5 5\nskater A red s\nskater B red r")
     == "6: this route's lap has to divide evenly into the longest lap"
+}
+
+test "parties are in the order of their leaders" {
+  skaters = ["A red r", "B red r leeway 0.25", "C red r leeway 0", "D red r with B"]
+  parsed = parse(head + skaters.map(line => "skater {line}\n").join(""))
+  expect parsed.parties == [Party { leader: "B", leeway: 250 }, Party { leader: "C", leeway: 0 }]
+  expect parsed.dancers.map(dancer => dancer.party else -1) == [-1, 0, 1, 0]
+}
+
+test "a skater can only join an earlier one who has leeway" {
+  earlier = "{head}skater A red r leeway 1\nskater B red r with A\nskater C red r\n"
+  name = each("B", "C", "D", "E", "nobody")
+  expect complaint("{earlier}skater D red r with {name}\nskater E red r leeway 1")
+    == "7: {name} has to be an earlier skater with leeway"
+}
+
+test "mistakes in a party" {
+  led = "{head}skater A red r leeway 1\nskater B red r"
+  expect complaint("{led} leeway") == "5: expected the leeway"
+  expect complaint("{led} leeway -1") == "5: a time has to be from 0 to 86400 seconds"
+  expect complaint("{led} with") == "5: expected a skater's name"
+  expect complaint("{led} leeway 1 with A") == "5: didn't expect with here"
+  expect complaint("{led} with A leeway 1") == "5: didn't expect leeway here"
+  expect complaint("{led} leeway 1 ahead 2") == "5: didn't expect ahead here"
 }
 
 test "a damaged file is read or refused, and never panics" (
