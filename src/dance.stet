@@ -27,6 +27,11 @@ pub fn Dancer.mark(self, time: Int) -> Point { @route.at(time + @ahead).plus(@sh
 
 pub fn Dancer.odometer(self, time: Int) -> Int { @route.odometer(time + @ahead) }
 
+// Returns the dancer that much further ahead, with its `ahead` brought within its lap.
+pub fn Dancer.moved_by(self, change: Int) -> Dancer {
+  Dancer { ..self, ahead: (@ahead + change).floor_mod(@route.lap) }
+}
+
 // Two dancers on one route skate the same figure, exactly as far apart in time as they were asked
 // to.
 pub proof fn partners_keep_their_lead(leader: Dancer, follower: Dancer, time: Time) {

@@ -1,16 +1,21 @@
 // How near two skaters come to each other. The answers are those of looking at every millisecond,
 // but it skips the times at which the skaters can't have gone far enough to matter.
-import ./coils { max_side }
+import ./coils { Coil, max_side }
 import ./dance { Dancer }
 import ./geometry { Point, unit }
 import ./pond { Pond }
+import ./route { max_time }
 
 // Skaters need to be this much more than the reach apart, on their routes and on their homes.
 const route_margin = 5 * unit / 4
 const home_margin = unit / 4
 
-pub fn start_tight(a: Dancer, b: Dancer, pond: Pond) -> Bool {
-  Point.of_coil(a.home(pond)).is_within(pond.reach + home_margin, Point.of_coil(b.home(pond)))
+pub fn start_tight(home: Coil, other: Coil, pond: Pond) -> Bool {
+  Point.of_coil(home).is_within(pond.reach + home_margin, Point.of_coil(other))
+}
+
+pub fn ever_tight(a: Dancer, b: Dancer, pond: Pond, edit work: Int) -> Bool {
+  first_outside(a, b, Band.roomy(pond), 0, max_time, edit work) is not none
 }
 
 // Squared distances, from low up to but not including high.
@@ -19,6 +24,12 @@ pub data Band { low: Int, high: Int }
 // Returns the distances at which two skaters aren't tight.
 pub fn Band.roomy(pond: Pond) -> Band {
   needed = pond.reach + route_margin
+  Band { low: needed * needed, high: Int.max_value() }
+}
+
+// Returns distances at which they can't start tight either. A home is at most 0.71 from its mark.
+pub fn Band.far_apart(pond: Pond) -> Band {
+  needed = pond.reach + home_margin + 3 * unit / 2
   Band { low: needed * needed, high: Int.max_value() }
 }
 

@@ -64,5 +64,6 @@ test "starting tight goes by the coils, and exactly reach + 0.25 apart isn't" {
   (reach, expected) = each(("1.75", false), ("1.751", true))
   still = "route r 1\nat 0 0.5 1\nskater A red r\nskater B red r shift 2.999 0"
   dance = dance_file.parse("pond 9 9 supply 1 reach {reach}\n{still}")
-  expect start_tight(dance.dancers[0], dance.dancers[1], dance.pond) == expected
+  homes = dance.dancers.map(dancer => dancer.home(dance.pond))
+  expect start_tight(homes[0], homes[1], dance.pond) == expected
 }

@@ -24,10 +24,11 @@ pub fn Survey.of(dance: Dance) -> Survey {
 
 fn Survey.add_pair(edit self, pair: Pair) {
   (a, b) = (@dance.dancers[pair.a], @dance.dancers[pair.b])
-  if spacing.start_tight(a, b, @dance.pond) { @tight_starts.push(pair) }
+  pond = @dance.pond
+  if spacing.start_tight(a.home(pond), b.home(pond), pond) { @tight_starts.push(pair) }
 
   var from = 0, work = 0
-  roomy = Band.roomy(@dance.pond)
+  roomy = Band.roomy(pond)
   while spacing.first_outside(a, b, roomy, from, @dance.length, edit work) is some(first) {
     stretch = @stretch_from(pair, first)
     @stretches.push(stretch)
