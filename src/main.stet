@@ -15,12 +15,13 @@ import ./dance_file
 import ./pulse_table { Table }
 import ./show { Show }
 import ./survey { Survey }
+import ./timing { Timing }
 
 // Plans the coil pulses for a magnetic skating pond.
 type Command =
   // plan a dance, report its timing and write the files asked for
   | build(dance: cli.File, Outputs)
-  | check(dance: cli.File)  // show where a dance is tight, without planning it
+  | check(dance: cli.File)  // time a dance, and show where it's tight
   | list(table: cli.File)   // print the pulses in a table
 
 data Outputs {
@@ -47,7 +48,11 @@ fn build(source: cli.File, outputs: Outputs) {
   refuse_clashes(source, outputs)
 
   dance = parse(source, text)
-  planned = Show.plan(dance) catch trouble {
+  timed = Timing.choose(dance) catch refusal {
+    fail bad_input("{source.text()}: {refusal.message()}")
+  }
+
+  planned = Show.plan(timed.dance) catch trouble {
     fail bad_input("{source.text()}: {trouble.message()}")
   }
 
@@ -63,21 +68,33 @@ fn build(source: cli.File, outputs: Outputs) {
     }
   }
 
-  io.with_stdout(add => for line in planned.report() { add(printable(line)) }) catch error {
+  report = planned.report(timed.moves())
+  io.with_stdout(add => for line in report { add(printable(line)) }) catch error {
     fail unwritable(error)
   }
 }
 
-fn check(source: cli.File) {
+// Returns the exit code, since a refused timing is part of what it prints.
+fn check(source: cli.File) -> u8 {
   text = io.read_text(source.path()) catch error { fail unreadable(error) }
   dance = parse(source, text)
-  found = Survey.of(dance)
+  var refusal: Text? = none
+  timed = Timing.choose(dance) catch reason {
+    refusal = reason.message()
+    Timing.as_written(dance)
+  }
+
+  found = Survey.of(timed.dance)
   io.with_stdout(add => {
+    if refusal is some(message) { add(printable(message)) }
+    for line in timed.moves() { add(printable(line)) }
     found.each_line(line => add(printable(line)))
-    if found.is_clear() { add("everyone has room\n") }
+    if refusal is none and found.is_clear() { add("everyone has room\n") }
   }) catch error {
     fail unwritable(error)
   }
+
+  if refusal is none { 0 } else { 1 }
 }
 
 fn parse(source: cli.File, text: Str) -> Dance {
@@ -135,14 +152,14 @@ fn main() -> u8 {
   run(command) catch failure {
     return io.report(failure.exit_code, "pond: {system.unquoted_line(failure.message)}")
   }
-
-  0
 }
 
-fn run(command: Command) {
+fn run(command: Command) -> u8 {
   match command {
     :build(source, outputs) => build(source, outputs)
-    :check(source) => check(source)
+    :check(source) => return check(source)
     :list(file) => list(file)
   }
+
+  0
 }

@@ -156,3 +156,151 @@ test "check fails as build does for a mistake or a missing file" with scenarios 
     expect run_command("check still --table t").exit_code == 2
   })
 }
+
+test "build moves a skater to make room, and says so" with scenarios {
+  dance = "{crossing}skater Ada red across\nskater Ben blue down ahead 6.65 leeway 3\n"
+  expect_command("build", dance, printed([
+    "12.00 s of dance plays in 12.02 s, and settles in 0.62 s",
+    "551 pulses in 632 ticks",
+    "at most 4 of the supply's 4 coils powered at once",
+    "Ben is moved by -0.7 s, to ahead 5.950",
+    "Ada starts on column 2, row 8",
+    "Ben starts on column 12, row 16",
+  ]))
+}
+
+const party = crossing + """
+  route small 4
+    at 0 3.2 13.3
+    at 1 4.7 14.8
+    at 2 3.2 16.3
+    at 3 1.7 14.8
+  skater Ada red across ahead 0.9
+  skater Ben blue down ahead 0.25 leeway 2
+  skater Cleo green down ahead 6.25 with Ben
+  skater Dev pink small shift 0.5 0 with Ben
+  """
+
+test "partners move together, each within its own lap" with scenarios {
+  expect_command("check", party, printed([
+    "Ben is moved by -1.7 s, to ahead 10.550",
+    "Cleo is moved by -1.7 s, to ahead 4.550",
+    "Dev is moved by -1.7 s, to ahead 2.300",
+    "everyone has room",
+  ]))
+}
+
+test "a timed dance gives the same files as one with the times written in" with scenarios {
+  set_time_limit(120s)
+  written = party
+    .replace("0.25 leeway 2", "10.55")
+    .replace("6.25 with Ben", "4.55")
+    .replace("shift 0.5 0 with Ben", "ahead 2.3 shift 0.5 0")
+  with_tool(() => {
+    write_file("timed", party)
+    write_file("written", written)
+    expect run_command("build timed -t t1 -a a1").exit_code == 0
+    expect run_command("build written -t t2 -a a2").exit_code == 0
+    expect read_file_bytes("t1") == read_file_bytes("t2")
+    expect read_file_bytes("a1") == read_file_bytes("a2")
+  })
+}
+
+const ring = """
+  route ring 8
+    at 0  3.2  7.3
+    at 1  4.4  4.5
+    at 2  7.2  3.3
+    at 3 10    4.5
+    at 4 11.2  7.3
+    at 5 10   10.1
+    at 6  7.2 11.3
+    at 7  4.4 10.1
+  """
+
+test "an earlier party makes way for a later one" with scenarios {
+  dance = """
+    pond 16 16 supply 4
+    {ring}
+    skater Ada red ring
+    skater Ben blue ring ahead 1.9 leeway 1
+    skater Cleo green ring ahead 1.6 leeway 0.35
+    skater Dev pink ring ahead 5 leeway 1
+    """
+  expect_command("check", dance, printed([
+    "Ben is moved by +0.4 s, to ahead 2.300",
+    "Cleo is moved by -0.3 s, to ahead 1.300",
+    "everyone has room",
+  ]))
+}
+
+test "a party moves so that its own members don't start tight" with scenarios {
+  dance = """
+    pond 18 18 supply 4
+    {ring}
+    skater Ada red ring shift 0.32 0.22 leeway 1
+    skater Ben red ring shift 2.28 2.18 with Ada
+    """
+  expect_command("build", dance, printed([
+    "8.00 s of dance plays in 8.04 s, and settles in 0.60 s",
+    "520 pulses in 432 ticks",
+    "at most 4 of the supply's 4 coils powered at once",
+    "Ada is moved by +0.1 s, to ahead 0.100",
+    "Ben is moved by +0.1 s, to ahead 0.100",
+    "Ada starts on column 4, row 7",
+    "Ben starts on column 5, row 9",
+  ]))
+}
+
+const hopeless = crossing + """
+  skater Ada red across
+  skater Ben blue across ahead 6 leeway 1
+  skater Cleo green across ahead 0.3 leeway 0.2
+  skater Dev pink down ahead 1.1 leeway 6
+  """
+
+test "when no timing has room, check goes on with everyone as written" with scenarios {
+  expect_command(
+    "check",
+    hopeless,
+    printed(
+      [
+        "no timing has room for Cleo",
+        "Ada and Cleo start tight",
+        "Ada and Cleo are tight from 0.00 s to 11.99 s, down to 0.2 apart, near column 21, row 8",
+        "Ben and Dev are tight from 1.74 s to 3.00 s, down to 0.7 apart, near column 14, row 10",
+        "Ben and Dev are tight from 7.87 s to 9.23 s, down to 0.2 apart, near column 10, row 6",
+      ],
+      exit_code: 1,
+    ),
+  )
+}
+
+test "when no timing has room, build refuses and writes nothing" with scenarios {
+  with_tool(() => {
+    write_file("d.pond", hopeless)
+    expect run_command("build d.pond -t t") == refusal(1, "d.pond: no timing has room for Cleo")
+    expect read_file_bytes("t") is none
+  })
+}
+
+test "joining a skater who has no leeway is a mistake" with scenarios {
+  dance = "{crossing}skater Ada red across\nskater Ben blue down with Ada\n"
+  message = "d.pond:13: Ada has to be an earlier skater with leeway"
+  expect_command(each("check", "build"), dance, refusal(1, message))
+}
+
+test "check shows where partners are tight after they've moved" with scenarios {
+  dance = """
+    pond 16 16 supply 4
+    {ring}
+    skater Ada red ring
+    skater Ben blue ring ahead 0.5 leeway 1
+    skater Cleo blue ring ahead 1.25 with Ben
+    """
+  expect_command("check", dance, printed([
+    "Ben is moved by +0.5 s, to ahead 1.000",
+    "Cleo is moved by +0.5 s, to ahead 1.750",
+    "Ben and Cleo are tight from 0.00 s to 7.99 s, down to 2.2 apart, near column 10, row 10",
+  ]))
+}

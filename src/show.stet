@@ -76,7 +76,8 @@ fn Show.passage(self, first_second: Int, end_second: Int) -> Passage {
 
 fn Show.real_ms(self, slots: Int) -> Int { slots * tick_ms / @dance.pond.slots }
 
-pub fn Show.report(self) -> List<Text> {
+// `moves` says whose timing was changed before the dance was planned.
+pub fn Show.report(self, moves: [Text] = []) -> List<Text> {
   played = seconds_text(@real_ms(@dancing_slots))
   settling = seconds_text(@real_ms(@settling_slots))
   var lines: List<Text> = [
@@ -89,6 +90,7 @@ pub fn Show.report(self) -> List<Text> {
     lines.push("slowed to {percent}% from {seconds_text(start)} to {seconds_text(end)}")
   }
 
+  lines.extend(moves)
   for dancer in @dance.dancers {
     home = dancer.home(@dance.pond)
     lines.push("{dancer.name} starts on column {home.column}, row {home.row}")
