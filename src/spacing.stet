@@ -62,7 +62,7 @@ pub fn always_inside(a: Dancer, b: Dancer, band: Band) -> Bool {
 }
 
 // Returns the first time in from..end at which the skaters' distance is outside the band. It adds
-// one to `work` for each look at their places or their odometers.
+// one to `work` for each stride that it tries.
 pub fn first_outside(
   a: Dancer,
   b: Dancer,
@@ -75,28 +75,36 @@ pub fn first_outside(
 
   if always_inside(a, b, band) { return none }
 
-  // After that, it only repeats.
-  stop = min(end, from + common_lap(a.route.lap, b.route.lap))
-  var time = from, stride = 1
+  stop = min(end, from + period(a, b))
+  var time = from, reading = odometers(a, b, from), stride = 1
   while time < stop {
     work += 1
     (mine, theirs) = (a.mark(time), b.mark(time))
     if not band.holds(mine.squared_distance(theirs)) { return time }
 
-    reading = a.odometer(time) + b.odometer(time)
-    stride *= 2
-    while stride > 1 {
+    offset = mine.minus(theirs)
+    var drift = odometers(a, b, time + stride) - reading
+    while stride > 1 and not stays_inside(offset, drift, band) {
       work += 1
-      drift = a.odometer(time + stride - 1) + b.odometer(time + stride - 1) - reading
-      if stays_inside(mine.minus(theirs), drift, band) { break }
       stride /= 2
+      drift = odometers(a, b, time + stride) - reading
     }
 
     time += stride
+    reading += drift
+    if stays_inside(offset, 2 * drift, band) { stride *= 2 }
   }
 
   none
 }
+
+// Returns a time after which the offset between two skaters only repeats.
+fn period(a: Dancer, b: Dancer) -> Int {
+  is_in_step = (a.ahead - b.ahead) % a.route.lap == 0 and a.route == b.route
+  if is_in_step { 1 } else { common_lap(a.route.lap, b.route.lap) }
+}
+
+fn odometers(a: Dancer, b: Dancer, time: Int) -> Int { a.odometer(time) + b.odometer(time) }
 
 // Returns whether an offset stays in the band, if its x and its y each change by at most `drift`.
 fn stays_inside(offset: Point, drift: Int, band: Band) -> Bool {

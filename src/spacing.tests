@@ -67,3 +67,10 @@ test "starting tight goes by the coils, and exactly reach + 0.25 apart isn't" {
   homes = dance.dancers.map(dancer => dancer.home(dance.pond))
   expect start_tight(homes[0], homes[1], dance.pond) == expected
 }
+
+test "partners in step take one look, and those a millisecond out of step don't" {
+  pair = "route r 600\nat 0 1 1\nat 300 50 1\nskater A red r\nskater B red r ahead"
+  var work = 0
+  expect first_tight("{pair} 600 shift 2.75 0", edit work) is none and work == 1
+  expect first_tight("{pair} 600.001 shift 2.75 0", edit work) is some(time) and time >= 300_000
+}
