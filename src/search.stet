@@ -3,7 +3,7 @@
 // The parties take turns, in order, to pick the best change that fits those before them. One that
 // has none sends the search back to the latest party that was in its way. Whether two changes fit
 // is only worked out when it's needed, and is then kept in a bit mask.
-import ./coils { Coil }
+import ./coils { Coil, has_line, line_mask }
 import ./dance { Dance, Dancer }
 import ./pond { Pond }
 import ./spacing { Band }
@@ -11,17 +11,24 @@ import ./spacing { Band }
 // Changes are multiples of this many milliseconds.
 const step = 100
 
-pub type Refusal = no_room(leader: Text)
+// Work is counted in units of about 20 ns. Counting each new verdict limits the memory too.
+const max_work = 250_000_000
+const look_work = 4
+const verdict_work = 25
+
+pub type Refusal = no_room(leader: Text) | gave_up
 
 pub fn Refusal.message(self) -> Text {
   match self {
     :no_room(leader) => "no timing has room for {leader}"
+    :gave_up => "gave up looking for a timing"
   }
 }
 
-// Returns a change in milliseconds for each party.
-pub fn best_changes(dance: Dance) -> List<Int> {
-  var search = Search.new(dance), turn = 1, from = 0, furthest = 0
+// Returns a change in milliseconds for each party. Only tests pass a `work_limit`.
+pub fn best_changes(dance: Dance, work_limit: Int = max_work) -> List<Int> {
+  var search = Search.new(dance, if may_give_up(dance) { work_limit } else { Int.max_value() })
+  var turn = 1, from = 0, furthest = 0
   while turn < search.groups.size {
     if turn > furthest {
       furthest = turn
@@ -41,6 +48,10 @@ pub fn best_changes(dance: Dance) -> List<Int> {
   search.ranks[1..].map(rank => change_of(rank))
 }
 
+fn may_give_up(dance: Dance) -> Bool {
+  dance.parties.size > 5 or dance.parties.any(party => min(party.leeway, dance.length / 2) > 4000)
+}
+
 // The ranks from 0 on stand for 0, +0.1 s, -0.1 s, +0.2 s and so on.
 fn change_of(rank: Int) -> Int {
   (rank + 1) / 2 * if rank % 2 == 1 { step } else { -step }
@@ -50,7 +61,14 @@ type Search {
   pond: Pond,
   groups: List<Group>,  // The skaters who never change, and then each party.
   ranks: List<Int>,     // What each group has picked.
-  work: Int = 0,
+  work: Work,
+}
+
+type Work { done: Int = 0, limit: Int }
+
+fn Work.add(edit self, amount: Int) {
+  @done += amount
+  if @done > @limit { fail Refusal.gave_up }
 }
 
 type Group {
@@ -75,7 +93,7 @@ type Link {
 
 data Verdicts { known: u64 = 0, blocked: u64 = 0 }
 
-fn Search.new(dance: Dance) -> Search {
+fn Search.new(dance: Dance, work_limit: Int) -> Search {
   fixed = dance.dancers.filter(dancer => dancer.party is none)
   var groups: List<Group> = [Group { members: fixed, rank_count: 1 }]
   for position, party in dance.parties {
@@ -88,13 +106,19 @@ fn Search.new(dance: Dance) -> Search {
     groups.push(Group { members, rank_count: 1 + 2 * (largest / step) })
   }
 
-  Search { pond: dance.pond, ranks: List.filled(groups.size, 0), groups }
+  Search {
+    pond: dance.pond,
+    ranks: List.filled(groups.size, 0),
+    groups,
+    work: Work { limit: work_limit },
+  }
 }
 
 // Links a group to each earlier one that it could come near.
 fn Search.link(edit self, turn: Int) {
   far = Band.far_apart(@pond)
   for earlier in 0..turn {
+    @work.add(@groups[turn].members.size * @groups[earlier].members.size)
     var pairs = List<(Int, Int)>()
     for i, mine in @groups[turn].members {
       for j, theirs in @groups[earlier].members {
@@ -113,6 +137,7 @@ fn Search.pick(edit self, turn: Int, start: Int) -> Bool {
   if start == 0 { @groups[turn].blamed.fill(false) }
   var rank = start
   while rank < @groups[turn].rank_count {
+    @work.add(1 + @groups[turn].links.size / 4 + turn / 64)
     open = @groups[turn].open_ranks(rank, @ranks)
     if open == 0 {
       rank = (rank + 1).round_up(64)
@@ -147,19 +172,19 @@ fn Link.verdicts_near(self, rank: Int, ranks: [Int]) -> Verdicts {
   @verdicts.get((ranks[@earlier], rank / 64)) else Verdicts {}
 }
 
+fn Link.record(edit self, rank: Int, ranks: [Int], is_blocked: Bool) {
+  edit verdicts = @verdicts.get_or_insert((ranks[@earlier], rank / 64), Verdicts {})
+  verdicts.known |= line_mask(rank % 64)
+  if is_blocked { verdicts.blocked |= line_mask(rank % 64) }
+}
+
 // Works out what isn't known yet about an open rank, until something blocks it.
 fn Search.fits(edit self, turn: Int, rank: Int) -> Bool {
-  bit = u64(1) << (rank % 64)
   for at in 0..@groups[turn].links.size {
-    if @groups[turn].links[at].verdicts_near(rank, @ranks).known & bit != 0 { continue }
+    if has_line(@groups[turn].links[at].verdicts_near(rank, @ranks).known, rank % 64) { continue }
     is_blocked = @clashes(turn, at, rank)
-    edit link = @groups[turn].links[at]
-    edit verdicts = link.verdicts.get_or_insert((@ranks[link.earlier], rank / 64), Verdicts {})
-    verdicts.known |= bit
-    if is_blocked {
-      verdicts.blocked |= bit
-      return false
-    }
+    @groups[turn].links[at].record(rank, @ranks, is_blocked)
+    if is_blocked { return false }
   }
 
   true
@@ -169,6 +194,7 @@ fn Search.clashes(edit self, turn: Int, at: Int, rank: Int) -> Bool {
   earlier = @groups[turn].links[at].earlier
   mine = @groups[turn].members_at(rank)
   theirs = @groups[earlier].members_at(@ranks[earlier])
+  @work.add(verdict_work + (mine.size + theirs.size) * (look_work + mine.size / 16))
   my_homes = mine.map(dancer => dancer.home(@pond))
   their_homes = theirs.map(dancer => dancer.home(@pond))
 
@@ -182,9 +208,17 @@ fn Search.clashes(edit self, turn: Int, at: Int, rank: Int) -> Bool {
 
   lead = change_of(rank) - change_of(@ranks[earlier])
   if link.is_tight_by_lead.get(lead) is some(is_tight) { return is_tight }
-  is_tight = link.pairs.any(((i, j)) => spacing.ever_tight(mine[i], theirs[j], @pond, edit @work))
-  link.is_tight_by_lead[lead] = is_tight
-  is_tight
+  culprit = link.pairs.find_where(((i, j)) => {
+    var looks = 0
+    is_tight = spacing.ever_tight(mine[i], theirs[j], @pond, edit looks)
+    @work.add(1 + look_work * looks)
+    is_tight
+  })
+
+  // A pair that's tight at one lead is the likeliest to be at the next, so it goes first.
+  if culprit is some(position) { link.pairs.swap(0, position) }
+  link.is_tight_by_lead[lead] = culprit is not none
+  culprit is not none
 }
 
 fn Group.members_at(self, rank: Int) -> List<Dancer> {
@@ -201,6 +235,11 @@ fn Search.go_back(edit self, turn: Int) -> Int? {
   if latest == 0 { return none }
   for earlier in 0..latest {
     if @groups[turn].blamed[earlier] { @groups[latest].blamed[earlier] = true }
+  }
+
+  // If no other party shares the blame, that pick is no use whatever the others do.
+  if not @groups[turn].blamed[1..latest].has(true) {
+    @groups[latest].links[0].record(@ranks[latest], @ranks, is_blocked: true)
   }
 
   latest

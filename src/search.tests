@@ -3,8 +3,8 @@ import ./dance_file
 import ./geometry { Point, unit }
 import ./random_village
 
-fn outcome(dance: Dance) -> Text {
-  changes = best_changes(dance) catch refusal { return refusal.message() }
+fn outcome(dance: Dance, work_limit: Int = max_work) -> Text {
+  changes = best_changes(dance, work_limit) catch refusal { return refusal.message() }
   "{changes}"
 }
 
@@ -147,4 +147,34 @@ test "on a crowded ring, the choice is that of trying every timing in order" (se
   }
 
   expect outcome(dance) == expected
+}
+
+// Skaters who stand well apart, each with its own leeway.
+fn still_dance(length: Str, leeways: [Str]) -> Dance {
+  var text = "pond 64 4 supply 4\nroute spot {length}\nat 0 1 1\n"
+  for i, leeway in leeways {
+    text.add("skater s{i} red spot shift {3 * i} 0 leeway {leeway}\n")
+  }
+
+  dance_file.parse(text)
+}
+
+test "it only gives up on more than five parties, or more than 4 s of leeway" {
+  gave_up = "gave up looking for a timing"
+  expect outcome(still_dance("60", ["4"; 5]), work_limit: 0) == "[0, 0, 0, 0, 0]"
+  expect outcome(still_dance("8", ["60"; 5]), work_limit: 0) == "[0, 0, 0, 0, 0]"
+  expect outcome(still_dance("60", ["0"; 6]), work_limit: 0) == gave_up
+  expect outcome(still_dance("60", ["4.1"]), work_limit: 0) == gave_up
+}
+
+test "parties that aren't in the way aren't retried" {
+  bystanders =
+    List.filled_by(6, i => "skater b{i} red line shift 0 {3 + 3 * i} leeway 4\n").join("")
+  dance = dance_file.parse(
+    "pond 64 64 supply 4\nroute line 8\nat 0 1 1\nat 4 30 1\nroute spot 8\nat 0 15 1\n"
+      + "skater A red line leeway 4\n{bystanders}skater B red spot leeway 4"
+  )
+
+  // That's enough to try every change of A with every change of B, but not 81 times over.
+  expect outcome(dance, work_limit: 500_000) == "no timing has room for B"
 }
