@@ -13,18 +13,43 @@ pub type Fraction = Int where 0 <= it <= unit
 // A place, or the offset between two. x counts columns, and y counts rows.
 pub data Point { x: Length = 0, y: Length = 0 }
 
+// Proofs take one axis at a time.
+pub type Axis = x | y
+
+pub spec fn Point.along(self, axis: Axis) -> Int {
+  if axis is :x { @x } else { @y }
+}
+
 pub fn Point.of_coil(coil: Coil) -> Point { Point { x: coil.column * unit, y: coil.row * unit } }
 
 pub fn Point.plus(self, other: Point) -> Point { Point { x: @x + other.x, y: @y + other.y } }
 
 pub fn Point.minus(self, other: Point) -> Point { Point { x: @x - other.x, y: @y - other.y } }
 
+pub fn Point.lowest(self, other: Point) -> Point {
+  Point { x: min(@x, other.x), y: min(@y, other.y) }
+}
+
+pub fn Point.highest(self, other: Point) -> Point {
+  Point { x: max(@x, other.x), y: max(@y, other.y) }
+}
+
 pub fn Point.scaled(self, fraction: Fraction) -> Point {
   Point { x: scale(@x, fraction), y: scale(@y, fraction) }
 }
 
 pub fn Point.toward(self, target: Point, fraction: Fraction) -> Point {
+  claim result.x == between(@x, target.x, fraction) and result.y == between(@y, target.y, fraction)
+
   @plus(target.minus(self).scaled(fraction))
+}
+
+pub spec fn between(from: Int, to: Int, fraction: Int) -> Int {
+  if from <= to {
+    from + ((to - from) * fraction).ceil_div(unit)
+  } else {
+    from - ((from - to) * fraction).ceil_div(unit)
+  }
 }
 
 pub fn Point.squared_distance(self, other: Point) -> Int {

@@ -1,5 +1,7 @@
 // A closed, smooth path through timed waypoints: a Catmull-Rom spline, in fixed point.
-import ./geometry { Fraction, Point, unit }
+part proofs/route
+
+import ./geometry { Axis, Fraction, Point, between, unit }
 
 // Milliseconds on the dance's own clock, which falls behind real time when the dance slows.
 pub type Time = Int where 0 <= it <= max_time
@@ -30,6 +32,8 @@ pub type Route {
 
   curves: List<Curve>,
 }
+  claim @lap > 0 and is_loop(@curves, @lap)
+  claim every curve in @curves { curve.keeps_speed() and curve.is_inside(@low, @high) }
 
 const max_unseen = unit / 6
 
@@ -40,6 +44,17 @@ pub fn Route.new(waypoints: [Waypoint], lap: Time) -> Route {
 
   var curves = List<Curve>(), odometer = 0, low = waypoints[0].place, high = low
   for i in 0..waypoints.size {
+    invariant curves.size == i and is_chain(curves)
+    invariant every k, curve in curves {
+      curve.start == waypoints[k].time
+        and curve.end() == (if k + 1 < waypoints.size { waypoints[k + 1].time } else { lap })
+        and curve.points[0] == waypoints[k].place
+        and curve.points[3] == waypoints[if k + 1 < waypoints.size { k + 1 } else { 0 }].place
+    }
+
+    invariant odometer == if i == 0 { 0 } else { curves[i - 1].reading(curves[i - 1].end()) }
+    invariant every curve in curves { curve.keeps_speed() and curve.is_inside(low, high) }
+
     next = (i + 1) % waypoints.size
     duration = time_to_next(waypoints, i, lap)
     from = waypoints[i].place
@@ -50,10 +65,8 @@ pub fn Route.new(waypoints: [Waypoint], lap: Time) -> Route {
     speed = top_speed(points, duration)
     curves.push(Curve { start: waypoints[i].time, duration, points, speed, odometer })
     odometer += speed * duration
-    for point in points {
-      low = Point { x: min(low.x, point.x), y: min(low.y, point.y) }
-      high = Point { x: max(high.x, point.x), y: max(high.y, point.y) }
-    }
+    low = low.lowest(from).lowest(leaving).lowest(arriving).lowest(to)
+    high = high.highest(from).highest(leaving).highest(arriving).highest(to)
   }
 
   look_interval = curves.map(curve => curve.look_interval()).min() else panic("there's a waypoint")
@@ -63,6 +76,7 @@ pub fn Route.new(waypoints: [Waypoint], lap: Time) -> Route {
 // Returns the place at any time from 0 on, going around as many laps as that takes.
 pub fn Route.at(self, time: Int) -> Point {
   require time >= 0
+  claim result.x == @place(time, :x) and result.y == @place(time, :y)
 
   in_lap = time % @lap
   curve = @curves[@curve_index(in_lap)]
@@ -72,6 +86,7 @@ pub fn Route.at(self, time: Int) -> Point {
 // Between any two times, neither x nor y changes by more than this reading does.
 pub fn Route.odometer(self, time: Int) -> Int {
   require time >= 0
+  claim result == @reading(time)
 
   in_lap = time % @lap
   whole_lap = @curves[@curves.size - 1].odometer_at(@lap)
@@ -85,6 +100,8 @@ fn Route.curve_index(self, in_lap: Int) -> Int {
 fn Curve.odometer_at(self, in_lap: Int) -> Int { @odometer + (in_lap - @start) * @speed }
 
 fn Curve.at(self, done: Fraction) -> Point {
+  claim result.x == @place(done, :x) and result.y == @place(done, :y)
+
   [a, b, c, d] = @points
   middle = b.toward(c, done)
   a.toward(b, done).toward(middle, done).toward(middle.toward(c.toward(d, done), done), done)
@@ -104,15 +121,20 @@ fn Curve.look_interval(self) -> Int {
 // Curve.at takes three rounds of steps between points, and each can add to the speed. Rounding can
 // lengthen a side by 4 in all, and add 2 to the speed in each round.
 fn top_speed(points: [Point; 4], duration: Time) -> Int {
-  var longest = 0
-  for i in 0..3 {
-    side = points[i + 1].minus(points[i])
-    longest = max(longest, max(side.x.abs(), side.y.abs()))
-  }
+  claim result == speed_for(longest_side(points), duration)
 
+  longest = longest_side(points)
   if longest == 0 { return 0 }
   3 * (((longest + 4) * unit.ceil_div(duration)).ceil_div(unit) + 2)
 }
+
+// Measures along whichever axis is longer.
+fn longest_side(points: [Point; 4]) -> Int {
+  [a, b, c, d] = points
+  max(side_length(a, b), max(side_length(b, c), side_length(c, d)))
+}
+
+fn side_length(from: Point, to: Point) -> Int { max((to.x - from.x).abs(), (to.y - from.y).abs()) }
 
 fn time_to_next(waypoints: [Waypoint], i: Int, lap: Time) -> Time {
   (if i + 1 < waypoints.size { waypoints[i + 1].time } else { lap }) - waypoints[i].time
