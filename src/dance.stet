@@ -1,6 +1,6 @@
 // What a world builder asks for: a pond, and skaters with routes on one shared clock.
 import ./coils { Coil }
-import ./geometry { Point, unit }
+import ./geometry { Axis, Point, unit }
 import ./pond { Pond }
 import ./route { Route, Time }
 
@@ -23,7 +23,15 @@ pub data Party { leader: Text, leeway: Time }
 pub data Dance { pond: Pond, dancers: List<Dancer>, parties: List<Party>, length: Time }
 
 // Returns where the dancer should be at a time on the dance's clock.
-pub fn Dancer.mark(self, time: Int) -> Point { @route.at(time + @ahead).plus(@shift) }
+pub fn Dancer.mark(self, time: Int) -> Point {
+  claim result.x == @place(time, :x) and result.y == @place(time, :y)
+
+  @route.at(time + @ahead).plus(@shift)
+}
+
+pub spec fn Dancer.place(self, time: Int, axis: Axis) -> Int {
+  @route.place(time + @ahead, axis) + @shift.along(axis)
+}
 
 pub fn Dancer.odometer(self, time: Int) -> Int { @route.odometer(time + @ahead) }
 

@@ -1,8 +1,10 @@
 // How near two skaters come to each other. The answers are those of looking at every millisecond,
 // but it skips the times at which the skaters can't have gone far enough to matter.
+part proofs/spacing
+
 import ./coils { Coil, max_side }
 import ./dance { Dancer }
-import ./geometry { Point, unit }
+import ./geometry { Axis, Point, unit }
 import ./pond { Pond }
 import ./route { max_time }
 
@@ -10,11 +12,29 @@ import ./route { max_time }
 const route_margin = 5 * unit / 4
 const home_margin = unit / 4
 
+// The square of the distance between two skaters' marks.
+pub spec fn squared_gap(a: Dancer, b: Dancer, time: Int) -> Int {
+  offset(a, b, time, :x) * offset(a, b, time, :x) + offset(a, b, time, :y) * offset(a, b, time, :y)
+}
+
+spec fn offset(a: Dancer, b: Dancer, time: Int, axis: Axis) -> Int {
+  a.place(time, axis) - b.place(time, axis)
+}
+
+// This doesn't use route_margin, so that cutting that breaks the proof.
+pub spec fn are_tight(a: Dancer, b: Dancer, pond: Pond, time: Int) -> Bool {
+  squared_gap(a, b, time) < (pond.reach + 5 * unit / 4) * (pond.reach + 5 * unit / 4)
+}
+
 pub fn start_tight(home: Coil, other: Coil, pond: Pond) -> Bool {
+  claim result == Point.of_coil(home).is_within(pond.reach + unit / 4, Point.of_coil(other))
+
   Point.of_coil(home).is_within(pond.reach + home_margin, Point.of_coil(other))
 }
 
 pub fn ever_tight(a: Dancer, b: Dancer, pond: Pond, edit work: Int) -> Bool {
+  claim result == any time in 0..max_time { are_tight(a, b, pond, time) }
+
   first_outside(a, b, Band.roomy(pond), 0, max_time, edit work) is not none
 }
 
@@ -35,10 +55,16 @@ pub fn Band.far_apart(pond: Pond) -> Band {
 
 pub fn Band.holds(self, squared: Int) -> Bool { @low <= squared < @high }
 
+pub spec fn Band.holds_at(self, a: Dancer, b: Dancer, time: Int) -> Bool {
+  @low <= squared_gap(a, b, time) < @high
+}
+
 // Returns whether it holds the length of every offset that's within these spans.
 fn Band.covers(self, across: Span, down: Span) -> Bool {
-  across.least().pow(2) + down.least().pow(2) >= @low
-    and across.most().pow(2) + down.most().pow(2) < @high
+  claim result == @holds_all(across, down)
+
+  across.least() * across.least() + down.least() * down.least() >= @low
+    and across.most() * across.most() + down.most() * down.most() < @high
 }
 
 // What an offset can be along one axis, including both ends.
@@ -54,11 +80,30 @@ fn Span.most(self) -> Int { max(-@low, @high) }
 
 // Returns whether the routes' boxes alone keep two skaters in the band, whatever their timing.
 pub fn always_inside(a: Dancer, b: Dancer, band: Band) -> Bool {
+  claim if result {
+    every time: Int { band.holds_at(a, b, time) }
+  }
+
   Point { x, y } = a.shift.minus(b.shift)
-  band.covers(
-    Span { low: x + a.route.low.x - b.route.high.x, high: x + a.route.high.x - b.route.low.x },
-    Span { low: y + a.route.low.y - b.route.high.y, high: y + a.route.high.y - b.route.low.y },
-  )
+  across = Span {
+    low: x + a.route.low.x - b.route.high.x,
+    high: x + a.route.high.x - b.route.low.x,
+  }
+
+  down = Span { low: y + a.route.low.y - b.route.high.y, high: y + a.route.high.y - b.route.low.y }
+  prove if band.holds_all(across, down) {
+    every time: Int { band.holds_at(a, b, time) }
+  } by {
+    prove every time: Int { band.holds_at(a, b, time) } by {
+      a.route.stays_in_box(time + a.ahead, :x)
+      a.route.stays_in_box(time + a.ahead, :y)
+      b.route.stays_in_box(time + b.ahead, :x)
+      b.route.stays_in_box(time + b.ahead, :y)
+      holds_each(band, across, down, offset(a, b, time, :x), offset(a, b, time, :y))
+    }
+  }
+
+  band.covers(across, down)
 }
 
 // Returns the first time in from..end at which the skaters' distance is outside the band. It adds
@@ -72,27 +117,54 @@ pub fn first_outside(
   edit work: Int,
 ) -> Int? {
   require from >= 0
+  claim every time in from..(result else end) { band.holds_at(a, b, time) }
+  claim if result is some(time) { from <= time < end and not band.holds_at(a, b, time) }
 
   if always_inside(a, b, band) { return none }
 
-  stop = min(end, from + period(a, b))
+  repeat = period(a, b)
+  stop = min(end, from + repeat)
   var time = from, reading = odometers(a, b, from), stride = 1
   while time < stop {
+    invariant time >= from and stride >= 1 and reading == readings(a, b, time)
+    invariant every earlier in from..time { band.holds_at(a, b, earlier) }
+
     work += 1
     (mine, theirs) = (a.mark(time), b.mark(time))
     if not band.holds(mine.squared_distance(theirs)) { return time }
 
-    offset = mine.minus(theirs)
+    apart = mine.minus(theirs)
     var drift = odometers(a, b, time + stride) - reading
-    while stride > 1 and not stays_inside(offset, drift, band) {
+    while stride > 1 and not stays_inside(apart, drift, band) {
+      invariant stride >= 1 and drift == readings(a, b, time + stride) - reading
+
       work += 1
       stride /= 2
       drift = odometers(a, b, time + stride) - reading
     }
 
+    prove every later in time..time + stride { band.holds_at(a, b, later) } by {
+      if stride > 1 {
+        skipping_is_safe(
+          a,
+          b,
+          band,
+          Span.around(apart.x, drift),
+          Span.around(apart.y, drift),
+          time,
+          later,
+          time + stride,
+        )
+      }
+    }
+
     time += stride
     reading += drift
-    if stays_inside(offset, 2 * drift, band) { stride *= 2 }
+    if stays_inside(apart, 2 * drift, band) { stride *= 2 }
+  }
+
+  prove every later in from..end { band.holds_at(a, b, later) } by {
+    if stop < end { one_period_is_enough(a, b, band, from, repeat, later) }
   }
 
   none
@@ -100,11 +172,17 @@ pub fn first_outside(
 
 // Returns a time after which the offset between two skaters only repeats.
 fn period(a: Dancer, b: Dancer) -> Int {
+  claim is_period(a, b, result)
+
   is_in_step = (a.ahead - b.ahead) % a.route.lap == 0 and a.route == b.route
   if is_in_step { 1 } else { common_lap(a.route.lap, b.route.lap) }
 }
 
-fn odometers(a: Dancer, b: Dancer, time: Int) -> Int { a.odometer(time) + b.odometer(time) }
+fn odometers(a: Dancer, b: Dancer, time: Int) -> Int {
+  claim result == readings(a, b, time)
+
+  a.odometer(time) + b.odometer(time)
+}
 
 // Returns whether an offset stays in the band, if its x and its y each change by at most `drift`.
 fn stays_inside(offset: Point, drift: Int, band: Band) -> Bool {
@@ -114,4 +192,11 @@ fn stays_inside(offset: Point, drift: Int, band: Band) -> Bool {
 }
 
 // Returns the shortest time that's a whole number of both laps.
-pub fn common_lap(first: Int, second: Int) -> Int { first / first.gcd(second) * second }
+pub fn common_lap(first: Int, second: Int) -> Int {
+  require first > 0, second > 0
+  claim result > 0 and result % first == 0 and result % second == 0
+
+  divisor = first.gcd(second)
+  prove first / divisor * second == second / divisor * first
+  first / divisor * second
+}
