@@ -44,6 +44,11 @@ fn unreadable(error: io.Error) -> Failure { Failure { exit_code: 2, message: "{e
 fn unwritable(error: io.Error) -> Failure { Failure { exit_code: 3, message: "{error}" } }
 
 fn build(source: cli.File, outputs: Outputs) {
+  // Only a dance that has been timed is planned.
+  claim before Show.plan(given) {
+    last Timing.choose returned chosen and identical(given, chosen.dance)
+  }
+
   text = io.read_text(source.path()) catch error { fail unreadable(error) }
   refuse_clashes(source, outputs)
 

@@ -4,7 +4,7 @@
 // has none sends the search back to the latest party that was in its way. Whether two changes fit
 // is only worked out when it's needed, and is then kept in a bit mask.
 import ./coils { Coil, has_line, line_mask }
-import ./dance { Dance, Dancer }
+import ./dance { Dance, Dancer, Party }
 import ./pond { Pond }
 import ./spacing { Band }
 
@@ -27,6 +27,8 @@ pub fn Refusal.message(self) -> Text {
 
 // Returns a change in milliseconds for each party. Only tests pass a `work_limit`.
 pub fn best_changes(dance: Dance, work_limit: Int = max_work) -> List<Int> {
+  claim if succeeds { are_allowed(result, dance) }
+
   var search = Search.new(dance, if may_give_up(dance) { work_limit } else { Int.max_value() })
   var turn = 1, from = 0, furthest = 0
   while turn < search.groups.size {
@@ -48,6 +50,14 @@ pub fn best_changes(dance: Dance, work_limit: Int = max_work) -> List<Int> {
   search.ranks[1..].map(rank => change_of(rank))
 }
 
+pub spec fn are_allowed(changes: [Int], dance: Dance) -> Bool {
+  changes.size == dance.parties.size and every i, change in changes {
+    change % 100 == 0
+      and change.abs() <= dance.parties[i].leeway
+      and 2 * change.abs() <= dance.length
+  }
+}
+
 fn may_give_up(dance: Dance) -> Bool {
   dance.parties.size > 5 or dance.parties.any(party => min(party.leeway, dance.length / 2) > 4000)
 }
@@ -59,9 +69,17 @@ fn change_of(rank: Int) -> Int {
 
 type Search {
   pond: Pond,
-  groups: List<Group>,  // The skaters who never change, and then each party.
-  ranks: List<Int>,     // What each group has picked.
+  groups: List<Group>,     // The skaters who never change, and then each party.
+  rank_counts: List<Int>,  // How many ranks each group has to pick from.
+  ranks: List<Size>,       // What each group has picked.
   work: Work,
+}
+  claim @ranks.size == @rank_counts.size and every i, rank in @ranks { rank < @rank_counts[i] }
+
+spec fn are_within_leeway(rank_counts: [Int], parties: [Party], length: Int) -> Bool {
+  rank_counts.size == parties.size + 1 and every i, party in parties {
+    rank_counts[i + 1] <= 1 + 2 * (min(party.leeway, length / 2) / step)
+  }
 }
 
 type Work { done: Int = 0, limit: Int }
@@ -73,7 +91,6 @@ fn Work.add(edit self, amount: Int) {
 
 type Group {
   members: List<Dancer>,
-  rank_count: Int,
   links: List<Link> = [],   // The first is to the skaters who never change.
   blamed: List<Bool> = [],  // Whether each earlier group has ruled out a rank in this turn.
 }
@@ -94,21 +111,27 @@ type Link {
 data Verdicts { known: u64 = 0, blocked: u64 = 0 }
 
 fn Search.new(dance: Dance, work_limit: Int) -> Search {
+  claim are_within_leeway(result.rank_counts, dance.parties, dance.length)
+
   fixed = dance.dancers.filter(dancer => dancer.party is none)
-  var groups: List<Group> = [Group { members: fixed, rank_count: 1 }]
+  var groups: List<Group> = [Group { members: fixed }], rank_counts: List<Int> = [1]
   for position, party in dance.parties {
+    invariant are_within_leeway(rank_counts, dance.parties[..position], dance.length)
+
     members = dance.dancers.filter(dancer => dancer.party == position)
 
     // Once the members' laps have all come around, larger changes only repeat smaller ones.
     var repeat = step
     for member in members { repeat = spacing.common_lap(repeat, member.route.lap) }
     largest = min(party.leeway, min(dance.length, repeat) / 2)
-    groups.push(Group { members, rank_count: 1 + 2 * (largest / step) })
+    rank_counts.push(1 + 2 * (largest / step))
+    groups.push(Group { members })
   }
 
   Search {
     pond: dance.pond,
-    ranks: List.filled(groups.size, 0),
+    ranks: List.filled(rank_counts.size, Size(0)),
+    rank_counts,
     groups,
     work: Work { limit: work_limit },
   }
@@ -136,29 +159,22 @@ fn Search.link(edit self, turn: Int) {
 fn Search.pick(edit self, turn: Int, start: Int) -> Bool {
   if start == 0 { @groups[turn].blamed.fill(false) }
   var rank = start
-  while rank < @groups[turn].rank_count {
+  loop {
     @work.add(1 + @groups[turn].links.size / 4 + turn / 64)
     open = @groups[turn].open_ranks(rank, @ranks)
-    if open == 0 {
-      rank = (rank + 1).round_up(64)
-      continue
-    }
-
     rank = rank.round_down(64) + open.trailing_zeros()
-    if @fits(turn, rank) {
+    if rank >= @rank_counts[turn] { return false }
+    if open != 0 and @fits(turn, rank) {
       @ranks[turn] = rank
       return true
     }
   }
-
-  false
 }
 
 // Returns a mask of the ranks, from `first` to the end of its 64, that aren't known to be blocked.
 // The groups that block the others get the blame.
-fn Group.open_ranks(edit self, first: Int, ranks: [Int]) -> u64 {
-  left = @rank_count - first.round_down(64)
-  var open = (u64.max_value() <<% (first % 64)) & (u64.max_value() >> max(64 - left, 0))
+fn Group.open_ranks(edit self, first: Int, ranks: [Size]) -> u64 {
+  var open = u64.max_value() <<% (first % 64)
   for link in @links {
     blocked = open & link.verdicts_near(first, ranks).blocked
     if blocked != 0 { @blamed[link.earlier] = true }
@@ -168,11 +184,11 @@ fn Group.open_ranks(edit self, first: Int, ranks: [Int]) -> u64 {
   open
 }
 
-fn Link.verdicts_near(self, rank: Int, ranks: [Int]) -> Verdicts {
+fn Link.verdicts_near(self, rank: Int, ranks: [Size]) -> Verdicts {
   @verdicts.get((ranks[@earlier], rank / 64)) else Verdicts {}
 }
 
-fn Link.record(edit self, rank: Int, ranks: [Int], is_blocked: Bool) {
+fn Link.record(edit self, rank: Int, ranks: [Size], is_blocked: Bool) {
   edit verdicts = @verdicts.get_or_insert((ranks[@earlier], rank / 64), Verdicts {})
   verdicts.known |= line_mask(rank % 64)
   if is_blocked { verdicts.blocked |= line_mask(rank % 64) }

@@ -1,6 +1,8 @@
 // A dance whose parties have been moved so that they have room.
 import ./dance { Dance, Dancer }
+import ./geometry { Point, unit }
 import ./search
+import ./spacing
 
 pub type Timing {
   pub readonly dance: Dance,  // With the new times written in.
@@ -8,13 +10,75 @@ pub type Timing {
 }
 
 pub fn Timing.choose(written: Dance) -> Timing {
+  claim if succeeds { has_room(result.dance) }
+
+  // Each party has one change, within its leeway, and nothing else about the dance is different.
+  claim if succeeds { search.are_allowed(result.changes, written) }
+  claim if succeeds {
+    identical(result.dance, Dance { ..written, dancers: result.dance.dancers })
+      and result.dance.dancers.size == written.dancers.size
+      and every i, dancer in written.dancers {
+        is_moved(dancer, result.dance.dancers[i], result.changes)
+      }
+  }
+
+  claim if succeeds and written.parties.is_empty() { identical(result.dance, written) }
+
   changes = search.best_changes(written)
   dancers = written.dancers.map(dancer => {
     change = change_for(dancer, changes)
     if change == 0 { dancer } else { dancer.moved_by(change) }
   })
 
-  Timing { dance: Dance { ..written, dancers }, changes }
+  timed = Dance { ..written, dancers }
+  if not confirm_room(timed) { panic("the search chose a timing that has no room") }
+  Timing { dance: timed, changes }
+}
+
+spec fn is_moved(written: Dancer, timed: Dancer, changes: [Int]) -> Bool {
+  party = written.party else return identical(timed, written)
+  party < changes.size
+    and identical(timed, Dancer { ..written, ahead: timed.ahead })
+    and (timed.ahead - written.ahead - changes[party]) % written.route.lap == 0
+}
+
+// No member of a party starts tight with anyone, or is ever tight with anyone outside its party.
+spec fn has_room(dance: Dance) -> Bool {
+  every i in 0..dance.dancers.size {
+    every j in 0..i { pair_has_room(dance.dancers[i], dance.dancers[j], dance) }
+  }
+}
+
+spec fn pair_has_room(a: Dancer, b: Dancer, dance: Dance) -> Bool {
+  if a.party is none and b.party is none { return true }
+  pond = dance.pond
+  (if a.home(pond) returns home {
+    if b.home(pond) returns other {
+      not Point.of_coil(home).is_within(pond.reach + unit / 4, Point.of_coil(other))
+    }
+  })
+    and (a.party == b.party
+      or every time in 0..dance.length { not spacing.are_tight(a, b, pond, time) })
+}
+
+// The search takes shortcuts that aren't proved, so its answer is checked without them.
+fn confirm_room(dance: Dance) -> Bool {
+  claim if result { has_room(dance) }
+
+  Dance { pond, dancers, .. } = dance
+  var work = 0
+  for i, a in dancers {
+    for j in 0..i {
+      invariant every k in 0..j { pair_has_room(a, dancers[k], dance) }
+
+      b = dancers[j]
+      if a.party is none and b.party is none { continue }
+      if spacing.start_tight(a.home(pond), b.home(pond), pond) { return false }
+      if a.party != b.party and spacing.ever_tight(a, b, pond, edit work) { return false }
+    }
+  }
+
+  true
 }
 
 // Moves nobody, whether or not they have room.
