@@ -89,7 +89,7 @@ fn check(source: cli.File) -> u8 {
     Timing.as_written(dance)
   }
 
-  found = Survey.of(timed.dance)
+  found = Survey.of(timed.dance, has_room: refusal is none)
   io.with_stdout(add => {
     if refusal is some(message) { add(printable(message)) }
     for line in timed.moves() { add(printable(line)) }

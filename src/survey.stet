@@ -12,10 +12,14 @@ data Pair { a: Int, b: Int }
 // A pair is tight from `first` to `last`, including both. Their least distance is cut to `tenths`.
 data Stretch { pair: Pair, first: Int, last: Int, tenths: Int }
 
-pub fn Survey.of(dance: Dance) -> Survey {
+// If the dance is known to have room, it saves looking at the pairs that the timing has kept apart.
+pub fn Survey.of(dance: Dance, has_room: Bool = false) -> Survey {
   var survey = Survey { dance }
   for a in 0..dance.dancers.size {
-    for b in a + 1..dance.dancers.size { survey.add_pair(Pair { a, b }) }
+    for b in a + 1..dance.dancers.size {
+      if has_room and dance.dancers[a].party != dance.dancers[b].party { continue }
+      survey.add_pair(Pair { a, b })
+    }
   }
 
   survey.stretches.sort_by_int(stretch => stretch.first)

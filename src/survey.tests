@@ -2,10 +2,11 @@ import random
 import ./dance_file
 import ./geometry { Point }
 import ./random_village
+import ./timing { Timing }
 
-fn lines_of(dance: Dance) -> List<Text> {
+fn lines_of(dance: Dance, has_room: Bool = false) -> List<Text> {
   var lines = List<Text>()
-  found = Survey.of(dance)
+  found = Survey.of(dance, has_room)
   found.each_line(line => lines.push(line))
   expect found.is_clear() == lines.is_empty()
   lines
@@ -63,6 +64,12 @@ test "the lines are those of looking at every millisecond" (seed: u64) {
 
   dance = dance_file.parse(text)
   expect lines_of(dance) == plain_lines(dance)
+}
+
+test "no line is lost by passing over the pairs that a timing has kept apart" (seed: u64) {
+  dance = dance_file.parse(random_village.with_parties(seed))
+  timed = Timing.choose(dance) catch _ { return }
+  expect lines_of(timed.dance, has_room: true) == plain_lines(timed.dance)
 }
 
 test "a stretch across the dance's end makes two lines" {
