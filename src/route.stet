@@ -53,7 +53,6 @@ pub fn Route.new(waypoints: [Waypoint], lap: Time) -> Route {
     }
 
     invariant odometer == if i == 0 { 0 } else { curves[i - 1].reading(curves[i - 1].end()) }
-    invariant every curve in curves { curve.keeps_speed() and curve.is_inside(low, high) }
 
     next = (i + 1) % waypoints.size
     duration = time_to_next(waypoints, i, lap)

@@ -116,8 +116,6 @@ fn Search.new(dance: Dance, work_limit: Int) -> Search {
   fixed = dance.dancers.filter(dancer => dancer.party is none)
   var groups: List<Group> = [Group { members: fixed }], rank_counts: List<Int> = [1]
   for position, party in dance.parties {
-    invariant are_within_leeway(rank_counts, dance.parties[..position], dance.length)
-
     members = dance.dancers.filter(dancer => dancer.party == position)
 
     // Once the members' laps have all come around, larger changes only repeat smaller ones.

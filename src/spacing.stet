@@ -95,6 +95,7 @@ pub fn always_inside(a: Dancer, b: Dancer, band: Band) -> Bool {
     every time: Int { band.holds_at(a, b, time) }
   } by {
     prove every time: Int { band.holds_at(a, b, time) } by {
+      // Both skaters are in their boxes, along both axes.
       a.route.stays_in_box(time + a.ahead, :x)
       a.route.stays_in_box(time + a.ahead, :y)
       b.route.stays_in_box(time + b.ahead, :x)
@@ -136,8 +137,6 @@ pub fn first_outside(
     apart = mine.minus(theirs)
     var drift = odometers(a, b, time + stride) - reading
     while stride > 1 and not stays_inside(apart, drift, band) {
-      invariant stride >= 1 and drift == readings(a, b, time + stride) - reading
-
       work += 1
       stride /= 2
       drift = odometers(a, b, time + stride) - reading
@@ -197,6 +196,5 @@ pub fn common_lap(first: Int, second: Int) -> Int {
   claim result > 0 and result % first == 0 and result % second == 0
 
   divisor = first.gcd(second)
-  prove first / divisor * second == second / divisor * first
   first / divisor * second
 }

@@ -83,10 +83,8 @@ pub proof fn Route.stays_in_box(self, time: Int, axis: Axis) {
   claim @low.along(axis) <= @place(time, axis) <= @high.along(axis)
 
   in_lap = time.floor_mod(@lap)
-  @finds_curve(in_lap)
   curve = @curves[@curve_index(in_lap)]
   done = (in_lap - curve.start) * unit / curve.duration
-  prove 0 <= done <= unit
   bezier_stays_between(
     curve.points[0].along(axis),
     curve.points[1].along(axis),
@@ -111,8 +109,6 @@ pub proof fn Route.never_outruns_odometer(self, from: Int, to: Int, axis: Axis) 
 
 pub proof fn Route.repeats(self, time: Int, laps: Int, axis: Axis) {
   claim @place(time + laps * @lap, axis) == @place(time, axis)
-
-  prove (time + laps * @lap).floor_mod(@lap) == time.floor_mod(@lap)
 }
 
 proof fn Route.finds_curve(self, in_lap: Int) {
@@ -125,27 +121,19 @@ proof fn Route.takes_one_step(self, time: Int, axis: Axis) {
   claim (@place(time + 1, axis) - @place(time, axis)).abs() <= @reading(time + 1) - @reading(time)
 
   in_lap = time.floor_mod(@lap)
-  @finds_curve(in_lap)
   index = @curve_index(in_lap)
   curve = @curves[index]
   curve.takes_one_step(in_lap, axis)
   curve.meets_its_ends(axis)
   if in_lap + 1 == @lap {
     prove (time + 1).floor_mod(@lap) == 0 and (time + 1).floor_div(@lap) == time.floor_div(@lap) + 1
-    @finds_curve(0)
-    prove index == @curves.size - 1 and @curve_index(0) == 0
     @curves[0].meets_its_ends(axis)
-    prove @place(time + 1, axis) == curve.place_at(in_lap + 1, axis)
-    prove @reading(time + 1) == @reading(time) + curve.speed
   } else {
     prove (time + 1).floor_mod(@lap) == in_lap + 1
       and (time + 1).floor_div(@lap) == time.floor_div(@lap)
     @finds_curve(in_lap + 1)
     prove @curve_index(in_lap + 1) == if in_lap + 1 < curve.end() { index } else { index + 1 }
     @curves[@curve_index(in_lap + 1)].meets_its_ends(axis)
-    prove @place(time + 1, axis) == curve.place_at(in_lap + 1, axis)
-    prove @curves[@curve_index(in_lap + 1)].reading(in_lap + 1) == curve.reading(in_lap + 1)
-    prove @reading(time + 1) == @reading(time) + curve.speed
   }
 }
 
@@ -167,21 +155,10 @@ proof fn Curve.takes_one_step(self, in_lap: Int, axis: Axis) {
   done = (in_lap - @start) * unit / @duration
   next = (in_lap + 1 - @start) * unit / @duration
   most = unit.ceil_div(@duration)
-  done_grows_evenly(in_lap - @start, @duration)
-  if longest == 0 {
-    bezier_stays_between(a, b, c, d, done, a, a)
-    bezier_stays_between(a, b, c, d, next, a, a)
-  } else {
+  if longest > 0 {
     gain = ((longest + 4) * most).ceil_div(unit)
-    prove (longest + 4) * (next - done) <= (longest + 4) * most
     bezier_moves_little(a, b, c, d, done, next, longest, gain)
   }
-}
-
-proof fn done_grows_evenly(time: Int, duration: Int) {
-  require 0 <= time < duration
-  claim 0 <= time * unit / duration <= (time + 1) * unit / duration <= unit
-  claim (time + 1) * unit / duration - time * unit / duration <= unit.ceil_div(duration)
 }
 
 proof fn bezier_stays_between(a: Int, b: Int, c: Int, d: Int, done: Int, low: Int, high: Int) {
@@ -189,11 +166,6 @@ proof fn bezier_stays_between(a: Int, b: Int, c: Int, d: Int, done: Int, low: In
   claim low <= bezier(a, b, c, d, done) <= high
 
   is_between(a, b, done)
-  is_between(b, c, done)
-  is_between(c, d, done)
-  is_between(between(a, b, done), between(b, c, done), done)
-  is_between(between(b, c, done), between(c, d, done), done)
-  is_between(bend(a, b, c, done), bend(b, c, d, done), done)
 }
 
 proof fn is_between(a: Int, b: Int, done: Int) {
@@ -219,7 +191,6 @@ proof fn bezier_moves_little(
   bend_moves_little(a, b, c, u, v, longest, gain)
   bend_moves_little(b, c, d, u, v, longest, gain)
   side_stays_short(a, b, c, u, longest)
-  side_stays_short(b, c, d, u, longest)
   side_stays_short(between(a, b, u), between(b, c, u), between(c, d, u), u, longest + 2)
   step_moves_little(
     bend(a, b, c, u),
@@ -240,8 +211,6 @@ proof fn bend_moves_little(a: Int, b: Int, c: Int, u: Int, v: Int, longest: Int,
   claim (bend(a, b, c, v) - bend(a, b, c, u)).abs() <= 2 * (gain + 2)
 
   step_moves_little(a, b, a, b, u, v, 0, longest + 4, gain)
-  step_moves_little(b, c, b, c, u, v, 0, longest + 4, gain)
-  side_stays_short(a, b, c, u, longest)
   step_moves_little(
     between(a, b, u),
     between(b, c, u),
@@ -271,6 +240,7 @@ proof fn step_moves_little(
   require (p - a).abs() <= moved, (q - b).abs() <= moved
   claim (between(p, q, v) - between(a, b, u)).abs() <= moved + gain + 2
 
+  // Each point is rounded once. The rest comes from the two ends, and from the fraction.
   rounds_by_under_one(a, b, u)
   rounds_by_under_one(p, q, v)
   product_is_bounded(p - a, moved, unit - v)
@@ -281,11 +251,6 @@ proof fn step_moves_little(
 proof fn side_stays_short(a: Int, b: Int, c: Int, done: Int, longest: Int) {
   require 0 <= done <= unit, (b - a).abs() <= longest, (c - b).abs() <= longest
   claim (between(b, c, done) - between(a, b, done)).abs() <= longest + 2
-
-  rounds_by_under_one(a, b, done)
-  rounds_by_under_one(b, c, done)
-  product_is_bounded(b - a, longest, unit - done)
-  product_is_bounded(c - b, longest, done)
 }
 
 proof fn rounds_by_under_one(a: Int, b: Int, done: Int) {

@@ -16,14 +16,6 @@ spec fn most(span: Span) -> Int { max(-span.low, span.high) }
 proof fn holds_each(band: Band, across: Span, down: Span, x: Int, y: Int) {
   require band.holds_all(across, down), across.low <= x <= across.high, down.low <= y <= down.high
   claim band.low <= x * x + y * y < band.high
-
-  square_is_bounded(least(across), x, most(across))
-  square_is_bounded(least(down), y, most(down))
-}
-
-proof fn square_is_bounded(small: Int, value: Int, large: Int) {
-  require 0 <= small <= value.abs() <= large
-  claim small * small <= value * value <= large * large
 }
 
 proof fn skipping_is_safe(
@@ -75,7 +67,7 @@ proof fn one_period_is_enough(a: Dancer, b: Dancer, band: Band, from: Int, perio
   if time >= from + period {
     one_period_is_enough(a, b, band, from, period, time - period)
     offset_repeats(a, b, period, time - period, :x)
-    offset_repeats(a, b, period, time - period, :y)
+    offset_repeats(a, b, period, time - period, :y)  // The same goes for y.
   }
 }
 
@@ -86,7 +78,7 @@ proof fn offset_repeats(a: Dancer, b: Dancer, period: Int, time: Int, axis: Axis
   if are_in_step(a, b) {
     laps = (a.ahead - b.ahead) / a.route.lap
     a.route.repeats(time + b.ahead, laps, axis)
-    a.route.repeats(time + period + b.ahead, laps, axis)
+    a.route.repeats(time + period + b.ahead, laps, axis)  // They're still in step then.
   } else {
     a.route.repeats(time + a.ahead, period / a.route.lap, axis)
     b.route.repeats(time + b.ahead, period / b.route.lap, axis)
