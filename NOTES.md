@@ -41,4 +41,4 @@ None.
 - A party's members all get a "moved" line, even one whose change is a whole number of its laps.
 - A skater with `leeway 0` is a party that can't move, so it still needs room.
 - If planning refuses a timed dance, no other timing is tried.
-- The search counts its work and not the time, so a dance that it gives up on is the same on any machine.
+- The search counts its work and not the time, so it gives up on the same dances on any machine.

@@ -8,6 +8,7 @@ result in fixed point. It writes a compact pulse table for the controller, and a
     stet build -o pond
     ./pond build examples/snowflake.pond --table snowflake.pulses --animation snowflake.gif
     ./pond list snowflake.pulses
+    ./pond check examples/snowflake.pond
 
 `build` reports which passages are slowed, and the coil to stand each figure on. Both files are
 optional. In the GIF, an amber coil is pulling a skater, a violet one is a harmless crossing, and the
@@ -34,7 +35,7 @@ can't read, and 3 for a file or printed output that it can't write.
 | `pond COLUMNS ROWS supply COILS [reach R] [slots N]` | It comes first. A side has 2 to 64 coils. A magnet feels coils up to `reach` away (1.25 to 4, or 1.5 if left out). The drivers fire `slots` pulses in a tick of 20 ms (1 to 64, or 4 if left out). |
 | `route NAME SECONDS` | A closed, smooth loop through the waypoints below it. The dance lasts as long as the longest lap, up to a day, and the other laps have to divide that evenly. |
 | `at SECONDS X Y` | A waypoint. The first is at 0, and coil 0 0 is at the top left. The same place twice is a pause. |
-| `skater NAME COLOR ROUTE [ahead SECONDS] [shift X Y]` | The colors are red, orange, yellow, green, blue, purple, pink and black. |
+| `skater NAME COLOR ROUTE [ahead SECONDS] [shift X Y] [leeway SECONDS]` | The colors are red, orange, yellow, green, blue, purple, pink and black. With `leeway`, the skater leads a party that `pond` may time. In its place, `with NAME` joins the party of an earlier skater who has `leeway`. |
 
 Options go in the order shown, lengths are in coils, and numbers may have three decimal places.
 
@@ -53,6 +54,48 @@ A dance needs room, or it may be refused with the skaters' names and the time:
   leaps by about 0.2 of a coil in a millisecond can be refused even for a lone skater.
 
 On one core, ten minutes of dance for 400 skaters on the largest pond is planned in about 3 seconds.
+
+## Timing the skaters around each other
+
+    skater Ada  red   across
+    skater Ben  blue  down ahead 0.25 leeway 2
+    skater Cleo green down ahead 6.25 with Ben
+
+A *timing* changes the `ahead` of everyone in a party by one amount, up or down. It's a multiple of
+0.1 s, and no larger than the leeway or half the dance's length. Other skaters never change.
+
+Two skaters are *tight* at a millisecond if their places are less than `reach` + 1.25 apart, and they
+*start tight* if their starting coils are less than `reach` + 0.25 apart. A timing has room if no
+member of a party starts tight with anyone, or is ever tight with anyone outside its party.
+
+Of the timings with room, `pond` takes the best for the first party in the file, then for the second,
+and so on. Changes rank 0, +0.1, -0.1, +0.2 and onward. `build` plans that dance, and says who moved:
+
+    Ben is moved by -1.7 s, to ahead 10.550
+
+If there's none, it refuses with `no timing has room for Cleo`. That's the first leader who has none
+even with all later parties left out.
+
+**The limit.** The search stops with `gave up looking for a timing` after 250 million units of work.
+That's up to about 60 million comparisons of two skaters' places, or usually 3 to 10 seconds. Crowded villages
+of a dozen parties often reach it. There's no limit for five parties or fewer with leeways of at most
+4 s. Those usually take well under a second, but parties of dozens of skaters who share a long route can
+take minutes.
+
+`pond check DANCE` chooses the same timing, plans nothing and writes no file. It prints:
+1. The "moved" lines. If timing is refused, it prints why instead, goes on with everyone as written,
+   and exits with 1. Otherwise it exits with 0, since tight dances often skate.
+2. `Ada and Ben start tight`, for each such pair, partners too.
+3. A line for each unbroken stretch in which a pair is tight, earliest first:
+
+       Ada and Ben are tight from 2.08 s to 3.31 s, down to 1.3 apart, near column 10, row 6
+
+   The times are its first and last millisecond, cut to hundredths, and the least distance is cut to
+   tenths. The coil is the nearest to Ada halfway through. A stretch across the dance's end makes two lines.
+4. `everyone has room`, if timing wasn't refused and nobody is tight or starts tight.
+
+It checks ten minutes of 400 well-spaced skaters in under a second, or in about 4 seconds if their
+routes sweep over each other.
 
 ## How sure it is
 
@@ -76,7 +119,14 @@ It's also proved that two skaters on one route have the same places, exactly the
 time and their `shift` apart on the pond, and that no bytes can crash the decoding of a table's header
 or of a tick.
 
-**Where the proofs stop.** They're about the ticks that the planner plays, and not about passing
+**Proved,** of timing (the claims are in src/timing.stet and src/spacing.stet):
+- Partners move by exactly the same amount, a multiple of 0.1 s that's within their leeway and half the
+  dance's length. Nothing else about the dance changes, so one without parties is planned as written.
+- `build` only plans the dance that timing gave it.
+- The scan for when two skaters are tight skips most milliseconds, but finds the same first time as
+  looking at every one.
+
+**Where the proofs stop.** The planner's are about the ticks that it plays, and not about passing
 those on to the table or writing them as bytes. They don't say that a dance is accepted, or that
 planning finishes or can't crash. They take as given a skater's place on its route, its home coil, the
 distance between two points, and which coils a pulse powers and how many. Those are only tested.
@@ -84,6 +134,9 @@ distance between two points, and which coils a pulse powers and how many. Those 
 **Checked on every run,** before anything is written: after each tick, everyone is within 0.75 of a
 coil of their place on the shared clock, until the dance is over and they settle. A dance that fails
 this is refused. It's proved that the check can't be skipped.
+
+The search's answer is checked on every run too, and `pond` crashes if it has no room. It's proved
+that a timing which passes has room at every millisecond, taking the starting coils as given.
 
 **Only tested:**
 - The table. A separate, brute-force referee replays the tables of the examples and of random dances,
@@ -95,5 +148,9 @@ this is refused. It's proved that the check can't be skipped.
   referee's replay, on a few small dances.
 - That a dance with the room described above isn't refused. Random dances try the spacing with none to
   spare, along the pond's edges and at the top speed too. Curving off the pond is tried with a lone skater.
+- That the search finds the best timing, names the right leader if there's none, and only gives up
+  when it may. Its answers on random villages are compared with trying every timing in order.
+- The lines that `check` prints, which are compared with looking at every pair at every millisecond.
+- That writing in the times from the "moved" lines gives the same table and animation.
 - The formula for a tug, how well steering chooses, the routes, reading a dance, the report, the reason
   that a refusal gives, and how files are written.
