@@ -15,7 +15,7 @@ pub fn pond_and_routes(side: Int, length: Int, edit rng: random.Rng) -> Text {
       }
 
       text.add("at {time}e-3 {place}\n")
-      time += 1 + if rng.below(12) == 0 { rng.below(4) } else { lap / 5 + rng.below(lap / 4) }
+      time += 1 + if rng.below(12) == 0 { rng.below(4) } else { lap / 5 + rng.below(lap / 4 + 1) }
     }
   }
 
