@@ -77,10 +77,10 @@ If there's none, it refuses with `no timing has room for Cleo`. That's the first
 even with all later parties left out.
 
 **The limit.** The search stops with `gave up looking for a timing` after 250 million units of work.
-That's up to about 60 million comparisons of two skaters' places, or usually 3 to 10 seconds. Crowded villages
-of a dozen parties often reach it. There's no limit for five parties or fewer with leeways of at most
-4 s. Those usually take well under a second, but parties of dozens of skaters who share a long route can
-take minutes.
+That's at most about 60 million comparisons of two skaters' places, and takes from 1 to 10 seconds.
+Crowded villages of a dozen parties often reach it. There's no limit for five parties or fewer with
+leeways of at most 4 s. Those usually take well under a second, but five parties of 80 skaters on one
+crowded ten-minute route take several minutes.
 
 `pond check DANCE` chooses the same timing, plans nothing and writes no file. It prints:
 1. The "moved" lines. If timing is refused, it prints why instead, goes on with everyone as written,
@@ -94,7 +94,7 @@ take minutes.
    tenths. The coil is the nearest to Ada halfway through. A stretch across the dance's end makes two lines.
 4. `everyone has room`, if timing wasn't refused and nobody is tight or starts tight.
 
-It checks ten minutes of 400 well-spaced skaters in under a second, or in about 4 seconds if their
+It checks ten minutes of 400 well-spaced skaters in under a second, or in 3 to 6 seconds if their
 routes sweep over each other.
 
 ## How sure it is
