@@ -1,7 +1,10 @@
 # Notes
 
 ## Open questions
-None.
+1. What should a light do when a skater comes within its coil's reach? The ticket powers it in every
+   tick, but then it would tug that skater, which rule 1 and SPEC.md forbid. For now it's dark in just
+   those ticks, and the report doesn't say so. The other choice is to refuse such a dance, which would
+   keep lights off every route.
 
 ## Rules that must always hold
 1. No skater is tugged by a coil that wasn't meant for it.
@@ -13,6 +16,10 @@ None.
 7. A timing moves partners by exactly the same amount, never beyond their leeway, and moves nobody else.
 8. The chosen timing has room at every millisecond.
 9. A timed dance gives the same table and animation as that dance with the chosen times written in.
+10. A light's coil is powered exactly once in each tick, settling included, except that it's left dark
+    in a tick in which it could break rule 1.
+11. Lights never change which timing is chosen.
+12. A dance without lights gives the report, table and animation that it did before there were lights.
 
 ## Other rules
 - A skater's own coil may not reach its neighbor, since that tugs the wrong figure too.
@@ -42,3 +49,6 @@ None.
 - A skater with `leeway 0` is a party that can't move, so it still needs room.
 - If planning refuses a timed dance, no other timing is tried.
 - The search counts its work and not the time, so it gives up on the same dances on any machine.
+- Steering takes no notice of lights. If it picks a light's coil to pull a skater, that one pulse does
+  both jobs.
+- A light glows in just the frames in which its coil is powered, so it flickers if ticks run very long.
