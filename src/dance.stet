@@ -1,5 +1,6 @@
-// What a world builder asks for: a pond, and skaters with routes on one shared clock.
-import ./coils { Coil }
+// What a world builder asks for: a pond with its lights, and skaters with routes on one shared
+// clock.
+import ./coils { Coil, CoilSet }
 import ./geometry { Axis, Point, unit }
 import ./pond { Pond }
 import ./route { Route, Time }
@@ -20,7 +21,13 @@ pub data Dancer {
 pub data Party { leader: Text, leeway: Time }
 
 // Every route's lap divides the length, so they all close together.
-pub data Dance { pond: Pond, dancers: List<Dancer>, parties: List<Party>, length: Time }
+pub data Dance {
+  pond: Pond,
+  lights: CoilSet,  // The coils that have a light over them.
+  dancers: List<Dancer>,
+  parties: List<Party>,
+  length: Time,
+}
 
 // Returns where the dancer should be at a time on the dance's clock.
 pub fn Dancer.mark(self, time: Int) -> Point {

@@ -1,5 +1,5 @@
 // Reads the text that describes a dance. README.md has the format.
-import ./coils { Side, Supply, max_side }
+import ./coils { Coil, CoilSet, Side, Supply, max_side }
 import ./dance { Coat, Dance, Dancer, Party }
 import ./geometry { Length, Point, unit }
 import ./pond { Pond, Reach, Slots, max_slots }
@@ -20,6 +20,7 @@ pub fn parse(text: Str) -> Dance {
   if lines.is_empty() { fail Mistake { line: 1, message: "the file is empty" } }
   pond = lines[0].pond()
   var sketches = Map<Text, Sketch>(), entries = List<Entry>(), drawing: Text? = none
+  var lights = CoilSet {}
   for edit words in lines[1..] {
     match words.word("a keyword") {
       "route" => {
@@ -37,14 +38,20 @@ pub fn parse(text: Str) -> Dance {
         entries.push(words.entry())
         drawing = none
       }
-      other => fail words.mistake("expected route, at or skater, but found {other}")
+      "light" => {
+        coil = words.coil(pond)
+        if lights.has(coil) { fail words.mistake("there's already a light on this coil") }
+        lights.add(coil)
+        drawing = none
+      }
+      other => fail words.mistake("expected route, at, skater or light, but found {other}")
     }
 
     words.expect_end()
   }
 
   if entries.is_empty() { fail lines[0].mistake("the pond has no skaters") }
-  cast(pond, sketches, entries)
+  cast(pond, lights, sketches, entries)
 }
 
 // A route as it's being read.
@@ -93,7 +100,7 @@ fn Entry.enroll(self, edit parties: List<Party>) -> Size? {
 }
 
 // Gives each skater its route and its party.
-fn cast(pond: Pond, sketches: Map<Text, Sketch>, entries: [Entry]) -> Dance {
+fn cast(pond: Pond, lights: CoilSet, sketches: Map<Text, Sketch>, entries: [Entry]) -> Dance {
   var routes = Map<Text, Frozen<Route>>()
   for name, sketch in sketches {
     if sketch.waypoints.is_empty() {
@@ -124,7 +131,7 @@ fn cast(pond: Pond, sketches: Map<Text, Sketch>, entries: [Entry]) -> Dance {
     fail entries[index].mistake("this route's lap has to divide evenly into the longest lap")
   }
 
-  Dance { pond, dancers, parties, length }
+  Dance { pond, lights, dancers, parties, length }
 }
 
 // The words of one line, which are read from the left.
@@ -178,6 +185,18 @@ fn Words.role(edit self) -> Role {
 
 fn Words.side(edit self, what: Str) -> Side {
   Side.of(@whole_number("the {what}")) else fail @mistake("a pond has from 2 to {max_side} {what}")
+}
+
+fn Words.coil(edit self, pond: Pond) -> Coil {
+  claim if succeeds { result.column < pond.columns and result.row < pond.rows }
+
+  column = @whole_number("the column")
+  row = @whole_number("the row")
+  if not (0 <= column < pond.columns and 0 <= row < pond.rows) {
+    fail @mistake("the pond has no coil at column {column}, row {row}")
+  }
+
+  Coil { column, row }
 }
 
 fn Words.time(edit self, what: Str) -> Time {

@@ -1,5 +1,3 @@
-import ./coils { Coil }
-
 const pair = """
   # Two partners.
   pond 12 8 supply 4 reach 1.75 slots 3
@@ -65,7 +63,7 @@ test "mistakes in a route" {
   expect complaint("{head}at 1 two 2")
     == "4: x has to be a number with up to three decimal places, not two"
   expect complaint("{head}skater A red r\nat 1 2 2") == "5: a waypoint has to follow a route line"
-  expect complaint("{head}spin") == "4: expected route, at or skater, but found spin"
+  expect complaint("{head}spin") == "4: expected route, at, skater or light, but found spin"
 }
 
 test "mistakes in a skater" {
@@ -99,6 +97,37 @@ test "mistakes in a party" {
   expect complaint("{led} leeway 1 with A") == "5: didn't expect with here"
   expect complaint("{led} with A leeway 1") == "5: didn't expect leeway here"
   expect complaint("{led} leeway 1 ahead 2") == "5: didn't expect ahead here"
+}
+
+test "lights go anywhere after the pond line, on any of its coils" {
+  parsed = parse("""
+    pond 64 3 supply 1
+    light 0 0
+    route r 6
+      at 0 1 1
+    light 63 2  # The far corner.
+    skater A red r
+    light 1 2
+    light 2 1
+    """)
+  expect parsed.lights.rows[..4] == [1, 0b100, (u64(1) << 63) | 0b10, 0]
+  expect parse(pair).lights.is_empty()
+}
+
+test "mistakes in a light" {
+  wide = "pond 9 5 supply 1\nlight"
+  (column, row) = each((9, 0), (0, 5), (-1, 0), (0, -1), (64, 64))
+  expect complaint("{wide} {column} {row}")
+    == "2: the pond has no coil at column {column}, row {row}"
+  expect complaint(wide) == "2: expected the column"
+  expect complaint("{wide} 1") == "2: expected the row"
+  expect complaint("{wide} 1.5 2") == "2: the column has to be a whole number, not 1.5"
+  expect complaint("{wide} 1 2.0") == "2: the row has to be a whole number, not 2.0"
+  expect complaint("{wide} 1 2 red") == "2: didn't expect red here"
+  expect complaint("{wide} 1 2\nlight 2 1\nlight 1 2") == "4: there's already a light on this coil"
+  expect complaint("{wide} 1 2") == "1: the pond has no skaters"
+  expect complaint("light 1 2\n{head}").starts_with("1: the first line has to be: pond ")
+  expect complaint("{head}light 5 5\nat 1 2 2") == "5: a waypoint has to follow a route line"
 }
 
 test "a damaged file is read or refused, and never panics" (

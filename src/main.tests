@@ -304,3 +304,36 @@ test "check shows where partners are tight after they've moved" with scenarios {
     "Ben and Cleo are tight from 0.00 s to 7.99 s, down to 2.2 apart, near column 10, row 10",
   ]))
 }
+
+// Ada stands on column 2, row 2.
+fn standing(hardware: Str, seconds: Str, lights: [Str]) -> Text {
+  "pond 12 8 {hardware}\nroute spot {seconds}\n  at 0 2 2\nskater Ada red spot\n"
+    + lights.map(coil => "light {coil}\n").join("")
+}
+
+test "a light off the pond, or on another light, is a mistake" with scenarios {
+  command = each("build", "check")
+  (dance, message) = each(
+    (standing("supply 2", "1", ["12 6"]), "5: the pond has no coil at column 12, row 6"),
+    (standing("supply 2", "1", ["9 6", "7 6", "9 6"]), "7: there's already a light on this coil"),
+  )
+
+  expect_command(command, dance, refusal(1, "d.pond:{message}"))
+}
+
+test "check accepts a light, and times the dance as it does without" with scenarios {
+  dance = """
+    pond 16 16 supply 4
+    {ring}
+    light 15 15
+    skater Ada red ring
+    skater Ben blue ring ahead 1.9 leeway 1
+    skater Cleo green ring ahead 1.6 leeway 0.35
+    skater Dev pink ring ahead 5 leeway 1
+    """
+  expect_command("check", dance, printed([
+    "Ben is moved by +0.4 s, to ahead 2.300",
+    "Cleo is moved by -0.3 s, to ahead 1.300",
+    "everyone has room",
+  ]))
+}

@@ -1,4 +1,5 @@
 import ./dance_file
+import ./pond { Pond }
 import ./random_village
 
 fn pair_of(first: Str, second: Str) -> Dance {
@@ -41,6 +42,19 @@ test "writing in the printed times gives the very dancers that are planned" (see
   plain = dance_file.parse(written_in(text, timed.moves()))
   expect plain.dancers == timed.dance.dancers.map(dancer => Dancer { ..dancer, party: none })
   expect Timing.choose(plain).moves().is_empty()
+}
+
+fn outcome_of(dance: Dance) -> List<Text> {
+  timed = Timing.choose(dance) catch refusal { return [refusal.message()] }
+  timed.moves()
+}
+
+test "lights never change the timing, even with one on every coil" (seed: u64) {
+  text = random_village.with_parties(seed)
+  dark = dance_file.parse(text)
+  Pond { columns, rows, .. } = dark.pond
+  lights = List.filled_by(columns * rows, i => "light {i % columns} {i / columns}\n")
+  expect outcome_of(dance_file.parse(text + lights.join(""))) == outcome_of(dark)
 }
 
 test "a partner is moved too, even by a whole number of its laps" {
