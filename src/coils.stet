@@ -28,6 +28,18 @@ pub fn CoilSet.add(edit self, coil: Coil) { @rows[coil.row] |= line_mask(coil.co
 
 pub fn CoilSet.is_empty(self) -> Bool { @rows.all(columns => columns == 0) }
 
+pub fn CoilSet.union(self, other: CoilSet) -> CoilSet {
+  var both = self
+  for row in 0..max_side { both.rows[row] |= other.rows[row] }
+  both
+}
+
+pub fn CoilSet.without(self, other: CoilSet) -> CoilSet {
+  var rest = self
+  for row in 0..max_side { rest.rows[row] &= ~other.rows[row] }
+  rest
+}
+
 pub fn line_mask(line: Line) -> u64 { u64(1) << line }
 
 pub fn has_line(mask: u64, line: Line) -> Bool { (mask >> line) & 1 == 1 }

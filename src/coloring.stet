@@ -1,12 +1,12 @@
 // Divides the coils that one tick wants into pulses, by greedy graph coloring.
 //
 // The wanted coils are the graph's vertices, and each pulse is a color. Two coils conflict if
-// driving both would also power a guarded crossing, which is one that could reach a skater. The
-// edges are never listed, since the guarded coils' masks already hold them. Each color is grown
+// driving both would also power a guarded crossing, which could reach a skater or has a light.
+// The edges are never listed, since the guarded coils' masks already hold them. Each color is grown
 // into an independent set, and a few word operations test a whole row of vertices against it.
 import ./coils { Coil, CoilSet, Pulse, Supply, has_line, line_mask, max_side }
 
-// A wanted coil is always guarded, since it's there to pull a skater.
+// A wanted coil is always guarded, since it's there to pull a skater or to power a light.
 pub fn divide(wanted: CoilSet, guarded: CoilSet, supply: Supply) -> List<Pulse> {
   require is_within(wanted, guarded)
 

@@ -10,6 +10,7 @@ import ./coloring
 import ./dance { Dance }
 import ./geometry { Length, Point, unit }
 import ./ice { Ice, Magnet, Skater }
+import ./lights
 import ./pond { Reach, pulse_in, tick_ms }
 import ./route { Time, seconds_text }
 import ./steering
@@ -314,14 +315,18 @@ fn Conductor.plan_tick(self, tolerance: Length) -> Tick {
     }
   }
 
-  var wanted = CoilSet {}
+  lit = lights.out_of_reach(@dance.lights, @ice.skaters, choices, pond.reach)
+  var wanted = copy lit
   for done, choice in choices {
-    invariant every coil: Coil { wanted.has(coil) == choices[..done].has(coil) }
+    invariant every coil: Coil {
+      wanted.has(coil) == (lit.has(coil) or choices[..done].has(coil))
+    }
 
     if choice is some(coil) { wanted.add(coil) }
   }
 
-  pulses = coloring.divide(wanted, guarded, pond.supply)
+  // Lights are guarded too, so that no crossing powers one a second time.
+  pulses = coloring.divide(wanted, guarded.union(@dance.lights), pond.supply)
   proof only_choices_are_felt(areas, pond.reach, guarded, contested, choices, wanted, pulses)
   Tick { areas, choices, pulses, clock: @clock }
 }

@@ -337,3 +337,68 @@ test "check accepts a light, and times the dance as it does without" with scenar
     "everyone has room",
   ]))
 }
+
+test "a light is powered in every tick of the table" with scenarios {
+  with_tool(() => {
+    write_file("d.pond", standing("supply 2", "0.06", ["11 7"]))
+    expect run_command("build d.pond --table d.pulses") == printed([
+      "0.06 s of dance plays in 0.06 s, and settles in 0.00 s",
+      "3 pulses in 3 ticks",
+      "at most 1 of the supply's 2 coils powered at once",
+      "Ada starts on column 2, row 2",
+    ])
+
+    expect run_command("list d.pulses") == printed([
+      "columns 12 rows 8 slots 4 ticks 3",
+      "tick 0 slot 0 columns 11 rows 7",
+      "tick 1 slot 0 columns 11 rows 7",
+      "tick 2 slot 0 columns 11 rows 7",
+    ])
+  })
+}
+
+test "lights share a pulse" with scenarios {
+  expect_command(
+    "build",
+    standing("supply 4", "1", ["7 0", "10 0", "7 6", "10 6"]),
+    printed([
+      "1.00 s of dance plays in 1.00 s, and settles in 0.00 s",
+      "50 pulses in 50 ticks",
+      "at most 4 of the supply's 4 coils powered at once",
+      "Ada starts on column 2, row 2",
+    ]),
+  )
+}
+
+test "lights that outnumber the slots slow the dance" with scenarios {
+  expect_command(
+    "build",
+    standing("supply 1 slots 1", "1", ["7 6", "10 6"]),
+    printed([
+      "1.00 s of dance plays in 2.00 s, and settles in 0.00 s",
+      "100 pulses in 50 ticks",
+      "at most 1 of the supply's 1 coils powered at once",
+      "slowed to 50% from 0.00 s to 1.00 s",
+      "Ada starts on column 2, row 2",
+    ]),
+  )
+}
+
+test "a light stays on while the skaters settle" with scenarios {
+  dance = """
+    pond 20 16 supply 1
+    light 18 15
+    route ring 12
+      at 0  3 6
+      at 3  8 2
+      at 6 13 6
+      at 9  8 10
+    skater Ada red ring
+    """
+  expect_command("build", dance, printed([
+    "12.00 s of dance plays in 12.00 s, and settles in 0.50 s",
+    "903 pulses in 625 ticks",
+    "at most 1 of the supply's 1 coils powered at once",
+    "Ada starts on column 3, row 6",
+  ]))
+}

@@ -26,6 +26,7 @@ pub data PlainDance {
   reach_thousandths: Int,
   slots: Int,
   parts: List<Part>,
+  lights: List<(Int, Int)>,  // Each is a column and a row.
 }
 
 pub fn PlainDance.of(text: Str) -> PlainDance {
@@ -56,6 +57,9 @@ pub fn PlainDance.of(text: Str) -> PlainDance {
     reach_thousandths: option(head, "reach") else 1500,
     slots: (option(head, "slots") else 4000) / 1000,
     parts,
+    lights: lines
+      .filter(words => words[0] == "light")
+      .map(words => (thousandths(words[1]) / 1000, thousandths(words[2]) / 1000)),
   }
 }
 

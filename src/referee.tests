@@ -84,6 +84,7 @@ pub fn broken_rule(text: Str, planned: Show) -> Text? {
   for tick, pulses in ticks_of(planned) {
     before = copy figures
     if play_tick(edit figures, pulses, dance, _ => {}) is some(rule) { return rule }
+    if broken_light_rule(before, pulses, dance) is some(rule) { return rule }
     if clock == length { continue }
     if not (clock <= planned.clocks[tick] <= clock + 20) { return "the clock jumped" }
     earlier = replace(edit clock, planned.clocks[tick])
@@ -105,6 +106,30 @@ pub fn broken_rule(text: Str, planned: Show) -> Text? {
   if widest_miss >= 0.5 { return "part of a route was left out" }
   if clock != length { return "the dance was cut short" }
   if figures != start { return "it didn't end as it began" }
+  none
+}
+
+// A light is powered once in a tick. It may only be dark if it's within reach of the box between a
+// skater and its resting place, or of where one tug could take that, which is under 0.23 further.
+fn broken_light_rule(figures: [Figure], pulses: [Pulse], dance: PlainDance) -> Text? {
+  if dance.lights.is_empty() { return none }
+  powered = pulses.flat_map(pulse => powered_coils(pulse))
+  limit = (dance.reach_thousandths + 230) * one / 1000
+  for light in dance.lights {
+    times = powered.count(coil => coil == light)
+    if times > 1 { return "a light was powered twice in a tick" }
+    (x, y) = (light.0 * one, light.1 * one)
+    is_passed = figures.any(
+      figure => is_near(
+        x - x.clamp(min(figure.x, figure.rest_x), max(figure.x, figure.rest_x)),
+        y - y.clamp(min(figure.y, figure.rest_y), max(figure.y, figure.rest_y)),
+        limit,
+      )
+    )
+
+    if times == 0 and not is_passed { return "a light was left dark" }
+  }
+
   none
 }
 

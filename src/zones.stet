@@ -21,6 +21,12 @@ pub fn Area.swept_by(skater: Skater) -> Area {
   }
 }
 
+// Returns all that a skater can cover once its coil has been chosen. With none, it only coasts.
+pub fn Area.covered_by(skater: Skater, choice: Coil?) -> Area {
+  if choice is not none { return Area.swept_by(skater) }
+  Area { low: skater.position.lowest(skater.rest), high: skater.position.highest(skater.rest) }
+}
+
 pub spec fn Area.has_room_for(self, skater: Skater) -> Bool {
   @holds(skater.position)
     and @low.x + max_tug <= skater.rest.x <= @high.x - max_tug

@@ -1,0 +1,122 @@
+import random
+import ./conductor
+import ./dance_file
+import ./plain_dance { Place, PlainDance }
+import ./referee
+import ./show { Show }
+
+// Returns how often the coil is powered in each tick.
+fn times_powered(text: Str, column: Int, row: Int) -> List<Int> {
+  var counts = List<Int>()
+  conductor.perform(dance_file.parse(text), tick => {
+    counts.push(tick.pulses.count(pulse => pulse.powers(Coil { column, row })))
+  })
+
+  counts
+}
+
+test "a light is dark beside a standing skater just when it would reach it" {
+  reach = each(1250, 1414, 1415, 1500, 2000, 2001, 4000)
+  (across, down) = each((0, 0), (1, 0), (1, 1), (0, 2), (2, 1), (4, 0))
+  text = """
+    pond 9 9 supply 1 reach {reach}e-3
+    route spot 0.06
+      at 0 2 2
+    skater Ada red spot
+    light {2 + across} {2 + down}
+    """
+  is_felt = 1_000_000 * (across * across + down * down) < reach * reach
+  expect times_powered(text, 2 + across, 2 + down) == List.filled(3, Int(not is_felt))
+}
+
+const lane = "pond 12 3 supply 1\nroute line 8\nat 0 1 1\nat 4 10 1\nskater Ada red line\n"
+
+test "a light on a route goes dark as the skater passes, unless its coil is the one that pulls" {
+  (lit, unlit) = (times_powered("{lane}light 5 1", 5, 1), times_powered(lane, 5, 1))
+
+  // Ada is over it after about 1.9 s and 6.1 s.
+  expect lit[..60] == List.filled(60, 1) and lit[130..270] == List.filled(140, 1)
+  expect lit[80..105] == unlit[80..105] and lit[80..105].has(0) and lit[80..105].has(1)
+  expect lit[340..].all(count => count == 1) and lit.size > 400
+}
+
+test "a light isn't powered again as the crossing of two others" {
+  text = "pond 12 8 supply {each(1..=9)}\nroute spot 0.02\nat 0 0 0\nskater Ada red spot\n"
+    + "light 5 2\nlight 7 2\nlight 7 4\nlight 9 4\nlight 5 6\nlight 9 6\n"
+  (column, row) = each((5, 2), (7, 2), (7, 4), (9, 4), (5, 6), (9, 6))
+  expect times_powered(text, column, row) == [1]
+}
+
+test "a light shares a pulse with a skater's coil" {
+  text = "pond 12 8 supply 4\nroute line 4\nat 0 1 1\nat 2 5 1\nskater Ada red line\nlight 11 7"
+  planned = Show.plan(dance_file.parse(text))
+  expect planned.pulse_count == planned.clocks.size and planned.most_coils == 4
+}
+
+test "the referee notices a light that's missed, and a coil that tugs for no reason" {
+  expect referee.broken_rule("{lane}light 11 0", Show.plan(dance_file.parse(lane)))
+    == "a light was left dark"
+
+  still = "pond 9 3 supply 1\nroute spot 1\nat 0 1 1\nskater Ada red spot\nlight 3 1"
+  expect referee.broken_rule(
+    still.replace("supply 1", "supply 1 reach 2.5"),
+    Show.plan(dance_file.parse(still)),
+  ) == "a skater was tugged while it was on course"
+}
+
+type ReachThousandths = Int where 1250 <= it <= 4000
+
+// Two skaters dart about in boxes that are reach + 1.7 apart, on a pond that has anything
+// from a few lights to one on every coil.
+fn random_dance(seed: u64, reach: Int) -> Text {
+  var rng = random.new(seed)
+  var text = "pond 14 8 supply {1 + rng.below(9)} reach {reach}e-3 slots {1 + rng.below(6)}\n"
+  for skater in 0..2 {
+    text.add("route r{skater} 1.2\n")
+    for stop in 0..3 {
+      place = "{rng.below(2001)}e-3 {rng.below(2001)}e-3"
+      text.add("at {400 * stop}e-3 {place}\nat {400 * stop + 100}e-3 {place}\n")
+    }
+
+    shift = "{skater * (2000 + reach + 1700)}e-3 1"
+    text.add("skater s{skater} red r{skater} ahead {rng.below(1200)}e-3 shift {shift}\n")
+  }
+
+  rarity = [1, 2, 5, 20][rng.below(4)]
+  for coil in 0..14 * 8 {
+    if rng.below(rarity) == 0 { text.add("light {coil % 14} {coil / 14}\n") }
+  }
+
+  text
+}
+
+test "a dance with room keeps every rule, wherever its lights are" (
+  seed: u64,
+  reach: ReachThousandths,
+) {
+  text = random_dance(seed, reach)
+  expect referee.broken_rule(text, Show.plan(dance_file.parse(text))) is none
+}
+
+test "a light that's reach + 1.25 from every route is never dark" (
+  seed: u64,
+  reach: ReachThousandths,
+) {
+  text = random_dance(seed, reach)
+  dance = PlainDance.of(text)
+  marks = dance.parts.flat_map(part => List.filled_by(1200, time => part.mark(time)))
+  clear = dance.lights.filter(((column, row)) => {
+    place = Place { x: F64(column), y: F64(row) }
+    marks.all(mark => mark.distance(place) >= F64(reach + 1250) / 1000.0)
+  })
+
+  var missed = 0
+  conductor.perform(dance_file.parse(text), tick => {
+    missed += clear.count(((column, row)) => not tick.pulses.any(pulse => pulse.powers(Coil {
+      column,
+      row,
+    })))
+  })
+
+  expect missed == 0
+}
