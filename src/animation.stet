@@ -115,9 +115,9 @@ fn timeline_pixel(time: Int, planned: Show, picture: Canvas) -> (Int, Int) {
 }
 
 fn Scene.draw(self, planned: Show, edit picture: Canvas) {
-  for coil in @cooling { light(coil, 4, :fading, edit picture) }
+  for coil in @cooling { mark(coil, 4, :fading, edit picture) }
   for pulse in @pulses { draw_pulse(pulse, planned, edit picture) }
-  for coil in @tugging { light(coil, 4, :lit, edit picture) }
+  for coil in @tugging { mark(coil, 4, :lit, edit picture) }
   for figure in @figures { figure.draw_track(edit picture) }
 
   back_to_front =
@@ -131,7 +131,7 @@ fn Scene.draw(self, planned: Show, edit picture: Canvas) {
   picture.disc(x, y, 5, :horizon)
 }
 
-// Lights the drivers' lamps, and marks every crossing that they power.
+// Lights the drivers' lamps, and marks every crossing that they power. A light glows instead.
 fn draw_pulse(pulse: Pulse, planned: Show, edit picture: Canvas) {
   each_line(pulse.columns, column => {
     (x, y) = village.column_lamp(column, planned.dance.pond)
@@ -141,11 +141,28 @@ fn draw_pulse(pulse: Pulse, planned: Show, edit picture: Canvas) {
   each_line(pulse.rows, row => {
     (x, y) = village.row_lamp(row)
     picture.disc(x, y, 2, :lit)
-    each_line(pulse.columns, column => light(Coil { column, row }, 2, :ghost, edit picture))
+    each_line(pulse.columns, column => {
+      coil = Coil { column, row }
+      if planned.dance.lights.has(coil) {
+        draw_glow(coil, edit picture)
+      } else {
+        mark(coil, 2, :ghost, edit picture)
+      }
+    })
   })
 }
 
-fn light(coil: Coil, radius: Int, color: Color, edit picture: Canvas) {
+// It only uses the village's colors, since a new one would change the palette of every film.
+fn draw_glow(coil: Coil, edit picture: Canvas) {
+  (x, y) = pixel_of(Point.of_coil(coil))
+  picture.disc(x, y, 9, :skin)
+  picture.disc(x, y, 7, :window)
+  picture.rectangle(x - 5, y, 11, 1, :snow)
+  picture.rectangle(x, y - 5, 1, 11, :snow)
+  picture.disc(x, y, 2, :snow)
+}
+
+fn mark(coil: Coil, radius: Int, color: Color, edit picture: Canvas) {
   (x, y) = pixel_of(Point.of_coil(coil))
   picture.disc(x, y, radius, color)
 }

@@ -149,6 +149,65 @@ test "each frame lights just the coils that the table powers, by what they do" {
   expect seen.size == 4
 }
 
+// One light is clear of everyone, one is on a route, and one is beside a route.
+const lights = [(10, 0), (2, 1), (8, 4)]
+
+fn trio_with_lights(slots: Int) -> Text {
+  trio_with(slots) + lights.map(((column, row)) => "\nlight {column} {row}").join("")
+}
+
+test "a light glows in just the frames in which the table powers its coil" {
+  text = trio_with_lights(each(1, 3))
+  planned = Show.plan(dance_file.parse(text))
+  movie = movie_of(planned)
+  var seen = Set<(Color, Color)>()
+  for frame, exposure in exposures_of(text, planned) {
+    for row in 0..7 {
+      for column in 0..11 {
+        (x, y) = pixel_at(Place { x: F64(column), y: F64(row) })
+        (middle, halo) = (movie.color(frame, (x, y)), movie.color(frame, (x + 4, y + 4)))
+        if exposure.has_figure_over(x, y) or exposure.has_figure_over(x + 4, y + 4) { continue }
+        if [middle, halo].any(color => color is :track | :old_track) { continue }
+
+        coil = (column, row)
+        glows = lights.has(coil) and exposure.slots.any(slot => slot.powered.has(coil))
+        expect halo == if glows { Color.window } else { Color.ice_shine }
+        if glows {
+          is_tugging = exposure.slots.any(slot => slot.tugging.has(coil))
+          expect middle == if is_tugging { Color.lit } else { Color.snow }
+        }
+
+        if lights.has(coil) { _ = seen.add((middle, halo)) }
+      }
+    }
+  }
+
+  expect seen.has((:snow, :window)) and seen.has((:lit, :window))
+  expect seen.has((:ice_shine, :ice_shine))
+}
+
+test "a glow is under the skaters and their tracks" {
+  // No tick runs long or puts off a tug, so the lights make no difference to how Ada skates.
+  text = "pond 9 4 supply 4\nroute line 3\nat 0 1 2\nat 1.5 7 2\nskater Ada green line\n"
+  plain = movie_of(Show.plan(dance_file.parse(text)))
+  lit = movie_of(Show.plan(dance_file.parse("{text}light 4 2")))
+  (x, y) = pixel_at(Place { x: 4.0, y: 2.0 })
+  var covering = Set<Color>()
+  expect lit.frames.size == plain.frames.size
+  for frame in 0..lit.frames.size {
+    patch = List.filled_by(19 * 19, i => (x - 9 + i % 19, y - 9 + i / 19))
+    glows = patch.any(pixel => lit.color(frame, pixel) != plain.color(frame, pixel))
+    for pixel in patch {
+      color = plain.color(frame, pixel)
+      if color is not (:track | :old_track | :shadow | :green | :ink | :steel) { continue }
+      expect lit.color(frame, pixel) == color
+      if glows { _ = covering.add(color) }
+    }
+  }
+
+  expect covering.has(:track) and covering.has(:shadow)
+}
+
 test "each frame lights the lamps of just the drivers that were on" {
   text = trio_with(each(1, 3))
   planned = Show.plan(dance_file.parse(text))
