@@ -1,5 +1,5 @@
 #!/bin/sh
-# Plans the largest pond when it's packed with skaters, and then the longest dance.
+# Plans the largest pond when it's packed with skaters, then with lights too, and then the longest dance.
 set -eu
 
 # 400 skaters each go around a small loop, all out of phase.
@@ -14,6 +14,25 @@ set -eu
 grep -q '^slowed to .* from 0.00 s to 4.00 s' report
 "$PROGRAM" list packed.pulses > listing
 awk '$1 == "tick" && split($6, c, ",") * split($8, r, ",") > 40 { exit 1 }' listing
+
+# There's a light on every coil, and the skater in the far corner is left out. No light is powered
+# twice in a tick, and the one in that corner is never missed.
+{
+  grep -v '^skater s399 ' packed.pond
+  awk 'BEGIN { for (i = 0; i < 4096; i++) print "light", i % 64, int(i / 64) }'
+} > lit.pond
+"$PROGRAM" build lit.pond --table lit.pulses --animation lit.gif > report
+"$PROGRAM" list lit.pulses > listing
+awk '$1 == "columns" { ticks = $8 }
+  $1 == "tick" {
+    if (split($6, c, ",") * split($8, r, ",") > 40) wrong = 1
+    for (i in c) for (j in r) {
+      if (last[c[i], r[j]] == $2 + 1) wrong = 1
+      last[c[i], r[j]] = $2 + 1
+      if (c[i] == 63 && r[j] == 63) corner++
+    }
+  }
+  END { exit wrong || corner != ticks }' listing
 
 # One skater goes back and forth for a whole day, while another crosses the pond just once each way.
 cat > day.pond <<'END'

@@ -26,3 +26,11 @@ status=0
 "$PROGRAM" list first.pulses > /dev/full 2> complaint || status=$?
 [ "$status" = 3 ]
 grep -q '^pond: ' complaint
+
+# Neither example has lights, so each gives the report, table and animation that it always has.
+checksum() {
+  "$PROGRAM" build "$(dirname "$example")/$1.pond" --table plain.pulses --animation plain.gif > report
+  cat report plain.pulses plain.gif | cksum
+}
+[ "$(checksum village)" = '1007897783 3612755' ]
+[ "$(checksum snowflake)" = '1080765217 5398480' ]
