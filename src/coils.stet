@@ -29,12 +29,16 @@ pub fn CoilSet.add(edit self, coil: Coil) { @rows[coil.row] |= line_mask(coil.co
 pub fn CoilSet.is_empty(self) -> Bool { @rows.all(columns => columns == 0) }
 
 pub fn CoilSet.union(self, other: CoilSet) -> CoilSet {
+  claim every coil: Coil { result.has(coil) == (@has(coil) or other.has(coil)) }
+
   var both = self
   for row in 0..max_side { both.rows[row] |= other.rows[row] }
   both
 }
 
 pub fn CoilSet.without(self, other: CoilSet) -> CoilSet {
+  claim every coil: Coil { result.has(coil) == (@has(coil) and not other.has(coil)) }
+
   var rest = self
   for row in 0..max_side { rest.rows[row] &= ~other.rows[row] }
   rest

@@ -234,6 +234,9 @@ fn Conductor.play_tick(edit self, tolerance: Length) -> Tick {
     last Conductor.plan_tick returned tick and tick.tugs_nobody_else(ice, pulse)
   }
 
+  // Lights are only dark when they could tug someone, and are never powered twice.
+  claim if succeeds { result.keeps_lit(@dance.lights, old @ice) }
+
   // Nobody touches, before or after any slot.
   claim before Ice.play(ice, _, _) { are_apart(ice.skaters) }
   claim if succeeds { are_apart(@ice.skaters) }
@@ -272,6 +275,7 @@ fn Conductor.plan_tick(self, tolerance: Length) -> Tick {
   }
 
   claim if succeeds { result.is_safe_for(@ice) and result.clock == @clock }
+  claim if succeeds { result.keeps_lit(@dance.lights, @ice) }
 
   // Each skater's coil is the one that steers it to its aim, and no crowd makes it lose that tug.
   claim if succeeds {
@@ -327,7 +331,17 @@ fn Conductor.plan_tick(self, tolerance: Length) -> Tick {
 
   // Lights are guarded too, so that no crossing powers one a second time.
   pulses = coloring.divide(wanted, guarded.union(@dance.lights), pond.supply)
-  proof only_choices_are_felt(areas, pond.reach, guarded, contested, choices, wanted, pulses)
+  prove every i, skater in @ice.skaters {
+    every coil: Coil {
+      if lit.has(coil) {
+        not may_reach(coil, skater, areas[i], choices[i], pond.reach)
+      }
+    }
+  }
+
+  proof only_choices_are_felt(
+    @ice.skaters, areas, pond.reach, guarded, contested, choices, lit, wanted, pulses,
+  )
   Tick { areas, choices, pulses, clock: @clock }
 }
 
@@ -344,6 +358,18 @@ spec fn are_apart(skaters: [Skater]) -> Bool {
 spec fn Tick.tugs_nobody_else(self, ice: Ice, pulse: Pulse) -> Bool {
   @choices.size == ice.skaters.size and every i, skater in ice.skaters {
     ice.magnet.feels_only(skater.position, pulse, @choices[i])
+  }
+}
+
+// A light is powered exactly once if no skater could feel it, or if it's pulling one, and otherwise
+// not at all.
+spec fn Tick.keeps_lit(self, placed: CoilSet, start: Ice) -> Bool {
+  every coil: Coil {
+    if placed.has(coil) {
+      @pulses.count(pulse => pulse.powers(coil)) == Int(
+        lights.is_clear(coil, start.skaters, @choices, start.magnet.reach) or @choices.has(coil)
+      )
+    }
   }
 }
 

@@ -23,8 +23,33 @@ pub fn Area.swept_by(skater: Skater) -> Area {
 
 // Returns all that a skater can cover once its coil has been chosen. With none, it only coasts.
 pub fn Area.covered_by(skater: Skater, choice: Coil?) -> Area {
+  claim every coil: Coil {
+    every reach: Reach {
+      reaches(coil, result, reach) == could_feel(skater, choice, coil, reach)
+    }
+  }
+
   if choice is not none { return Area.swept_by(skater) }
   Area { low: skater.position.lowest(skater.rest), high: skater.position.highest(skater.rest) }
+}
+
+// The coil is within reach of the box from a skater to its resting place, or to anywhere that one
+// tug could move that place if it has a coil.
+pub spec fn could_feel(skater: Skater, choice: Coil?, coil: Coil, reach: Reach) -> Bool {
+  slack = if choice is none { 0 } else { max_tug }
+  across = beyond(coil.column * unit, skater.position.x, skater.rest.x, slack)
+  down = beyond(coil.row * unit, skater.position.y, skater.rest.y, slack)
+  across * across + down * down < reach * reach
+}
+
+spec fn beyond(at: Int, position: Int, rest: Int, slack: Int) -> Int {
+  max(max(min(position, rest - slack) - at, at - max(position, rest + slack)), 0)
+}
+
+// Without a tug, a skater stays between where it began and its resting place.
+pub spec fn is_on_the_way(start: Skater, position: Point) -> Bool {
+  min(start.position.x, start.rest.x) <= position.x <= max(start.position.x, start.rest.x)
+    and min(start.position.y, start.rest.y) <= position.y <= max(start.position.y, start.rest.y)
 }
 
 pub spec fn Area.has_room_for(self, skater: Skater) -> Bool {
@@ -112,6 +137,13 @@ pub proof fn no_coil_is_missed(area: Area, position: Point, coil: Coil, reach: R
     position.x - coil.column * unit,
   )
   square_is_smaller(gap(coil.row * unit, area.low.y, area.high.y), position.y - coil.row * unit)
+}
+
+pub proof fn coasting_misses_no_coil(start: Skater, position: Point, coil: Coil, reach: Reach) {
+  require is_on_the_way(start, position), position.is_within(reach, Point.of_coil(coil))
+  claim could_feel(start, none, coil, reach)
+
+  no_coil_is_missed(Area.covered_by(start, none), position, coil, reach)
 }
 
 // No point of one area is within `distance` of any point of the other.

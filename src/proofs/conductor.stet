@@ -1,13 +1,13 @@
-// Why a planned tick is safe to play. The plan only powers a skater's own coil within reach of its
-// area, so it gets at most one tug, so it stays in its area. The last part is by induction on
-// slots.
+// Why a planned tick is safe to play. The plan only powers a skater's own coil within reach of
+// where it can get to, so it gets at most one tug, so it stays in its area. The last part is by
+// induction on slots.
 part of conductor
 
 spec fn Tick.is_safe_for(self, ice: Ice) -> Bool {
   @areas.size == ice.skaters.size
     and (every i, area in @areas { area.has_room_for(ice.skaters[i]) })
     and are_clear(@areas)
-    and tugs_only(@choices, @pulses, @areas, ice.magnet.reach)
+    and tugs_only(@choices, @pulses, ice.skaters, @areas, ice.magnet.reach)
 }
 
 spec fn are_clear(areas: [Area]) -> Bool {
@@ -16,14 +16,27 @@ spec fn are_clear(areas: [Area]) -> Bool {
   }
 }
 
-// Only a skater's own coil is powered within reach of its area. That's powered once, and isn't
-// shared.
-spec fn tugs_only(choices: [Coil?], pulses: [Pulse], areas: [Area], reach: Reach) -> Bool {
-  choices.size == areas.size
+// A skater that has no coil only coasts, so it can't get to all of its area.
+spec fn may_reach(coil: Coil, skater: Skater, area: Area, choice: Coil?, reach: Reach) -> Bool {
+  zones.reaches(coil, area, reach)
+    and (choice is not none or zones.could_feel(skater, none, coil, reach))
+}
+
+// Only a skater's own coil is powered where it may reach it. That's powered once, and isn't shared.
+spec fn tugs_only(
+  choices: [Coil?],
+  pulses: [Pulse],
+  skaters: [Skater],
+  areas: [Area],
+  reach: Reach,
+) -> Bool {
+  choices.size == areas.size == skaters.size
     and (every i, area in areas {
       every pulse in pulses {
         every coil: Coil {
-          if pulse.powers(coil) and zones.reaches(coil, area, reach) { choices[i] == coil }
+          if pulse.powers(coil) and may_reach(coil, skaters[i], area, choices[i], reach) {
+            choices[i] == coil
+          }
         }
       }
     })
@@ -36,15 +49,17 @@ spec fn tugs_only(choices: [Coil?], pulses: [Pulse], areas: [Area], reach: Reach
 }
 
 proof fn only_choices_are_felt(
+  skaters: [Skater],
   areas: [Area],
   reach: Reach,
   guarded: CoilSet,
   contested: CoilSet,
   choices: [Coil?],
+  lit: CoilSet,
   wanted: CoilSet,
   pulses: [Pulse],
 ) {
-  require choices.size == areas.size
+  require choices.size == areas.size == skaters.size
   require every coil: Coil {
     guarded.has(coil) == (areas.count(area => zones.reaches(coil, area, reach)) >= 1)
   }
@@ -59,14 +74,20 @@ proof fn only_choices_are_felt(
     }
   }
 
-  require every coil: Coil { wanted.has(coil) == choices.has(coil) }
+  require every i, skater in skaters {
+    every coil: Coil {
+      if lit.has(coil) { not may_reach(coil, skater, areas[i], choices[i], reach) }
+    }
+  }
+
+  require every coil: Coil { wanted.has(coil) == (lit.has(coil) or choices.has(coil)) }
   require every coil: Coil {
     if guarded.has(coil) {
       pulses.count(pulse => pulse.powers(coil)) == Int(wanted.has(coil))
     }
   }
 
-  claim tugs_only(choices, pulses, areas, reach)
+  claim tugs_only(choices, pulses, skaters, areas, reach)
 }
 
 // Once this many slots have been played, each skater is still in its area, and its resting place
@@ -82,6 +103,7 @@ spec fn Tick.keeps_to_area(self, i: Int, start: Skater, played: Int, now: Skater
     and @areas[i].holds(now.position)
     and @areas[i].holds(now.rest)
     and (now.rest == start.rest or @has_fired(@choices[i], played))
+    and (@choices[i] is not none or zones.is_on_the_way(start, now.position))
 }
 
 spec fn Tick.has_fired(self, choice: Coil?, played: Int) -> Bool {
@@ -101,6 +123,9 @@ proof fn slot_is_safe(tick: Tick, start: Ice, played: Int, now: Ice) {
   } by {
     if now.magnet.feels(skater.position, pulse, coil) {
       zones.no_coil_is_missed(tick.areas[i], skater.position, coil, now.magnet.reach)
+      if tick.choices[i] is none {
+        zones.coasting_misses_no_coil(start.skaters[i], skater.position, coil, now.magnet.reach)
+      }
     }
   }
 }
