@@ -11,8 +11,9 @@ result in fixed point. It writes a compact pulse table for the controller, and a
     ./pond check examples/snowflake.pond
 
 `build` reports which passages are slowed, and the coil to stand each figure on. Both files are
-optional. In the GIF, an amber coil is pulling a skater, a violet one is a harmless crossing, and the
-slowed passages are orange on the timeline. The table's format is at the top of src/pulse_table.stet.
+optional. In the GIF, an amber coil is pulling a skater, a violet one is a harmless crossing, a
+wide golden glow with a white star is a light, and the slowed passages are orange on the timeline.
+The table's format is at the top of src/pulse_table.stet.
 
 It exits with 1 for a dance or a table that it refuses, 2 for a wrong command line or a file that it
 can't read, and 3 for a file or printed output that it can't write.
@@ -36,6 +37,7 @@ can't read, and 3 for a file or printed output that it can't write.
 | `route NAME SECONDS` | A closed, smooth loop through the waypoints below it. The dance lasts as long as the longest lap, up to a day, and the other laps have to divide that evenly. |
 | `at SECONDS X Y` | A waypoint. The first is at 0, and coil 0 0 is at the top left. The same place twice is a pause. |
 | `skater NAME COLOR ROUTE [ahead SECONDS] [shift X Y] [leeway SECONDS]` | The colors are red, orange, yellow, green, blue, purple, pink and black. With `leeway`, the skater leads a party that `pond` may time. In its place, `with NAME` joins the party of an earlier skater who has `leeway`. |
+| `light COLUMN ROW` | A light in the ice, over that coil. Both are whole numbers, counted from 0, and a coil can have one light. It goes anywhere after the `pond` line, and like a `skater` line it ends the waypoints of the route above it. |
 
 Options go in the order shown, lengths are in coils, and numbers may have three decimal places.
 
@@ -54,6 +56,30 @@ A dance needs room, or it may be refused with the skaters' names and the time:
   leaps by about 0.2 of a coil in a millisecond can be refused even for a lone skater.
 
 On one core, ten minutes of dance for 400 skaters on the largest pond is planned in about 3 seconds.
+
+## Lights in the ice
+
+    light 0 0
+    light 19 11
+
+A light has no wires, and glows when its coil is powered. The table powers that coil once in each
+tick, from the dance's first to the last of settling.
+
+**A light goes dark as a skater passes,** since its coil would pull the figure off its route. It's left
+out of each tick in which a skater could be within `reach` of it. That allows for where the skater is
+gliding to, and for 0.16 of a coil each way if it's being tugged. It still glows in a tick when its coil
+is the one that pulls that skater, and is then amber in the middle. So a light on a route flickers, and
+one beside a standing skater stays dark. The report doesn't mention either. A light that's `reach` +
+1.25 from every route is never dark.
+
+Lights share pulses with each other and with the skaters' coils, and count in the report's pulses and
+powered coils. Too many for the slots make ticks run long, which slows the dance. Lights in one row or
+column share most easily. They never change which timing is chosen, and `check` only looks for
+mistakes in their lines.
+
+With a light on all 4,096 coils and a supply of 40, ten minutes for 400 skaters is planned in about 6
+seconds, and plays for nearly three hours. The table is held in memory, and grows with the pulses: the
+same lights with a supply of 1 take 260 MB for ten minutes.
 
 ## Timing the skaters around each other
 
@@ -107,7 +133,9 @@ All of this is about the simulated pond, and none has been tried on hardware.
 - However crowded the tick, each coil that was chosen is fired, exactly once. A skater gets no coil if
   all that would help could reach a neighbor too, and it may have glided out of its coil's reach by the
   time that it fires. Either way, steering carries on from where it really is.
-- No pulse powers more coils than the supply allows, stray crossings included.
+- A light's coil is powered exactly once if no skater could feel it in that tick, or if it's the coil
+  that was chosen for one. Otherwise it isn't powered. "Could feel" is the allowance described above.
+- No pulse powers more coils than the supply allows, lights and stray crossings included.
 - Skaters are at least a coil apart, before and after every slot. That's ensured by refusing any tick
   in which they could come closer.
 - Until the dance is over, everyone is steered to their place at the same time on one clock. It never
@@ -140,14 +168,17 @@ that a timing which passes has room at every millisecond, taking the starting co
 
 **Only tested:**
 - The table. A separate, brute-force referee replays the tables of the examples and of random dances,
-  and checks the supply, the tugs, the spacing, the timing and the ending. It has its own physics, and
-  its own reading of the dance file and its routes, but shares the program's reader of tables.
+  and checks the supply, the tugs, the lights, the spacing, the timing and the ending. It has its own
+  physics, and its own reading of the dance file and its routes, but shares the program's reader of tables.
 - That no part of a route is left out between the times on which the clock lands. The referee checks
   that everyone is headed within half a coil of their place at every millisecond.
-- The animation. Each frame's skaters, tracks, coils, lamps and timeline are compared with the
+- The animation. Each frame's skaters, tracks, coils, lights, lamps and timeline are compared with the
   referee's replay, on a few small dances.
 - That a dance with the room described above isn't refused. Random dances try the spacing with none to
   spare, along the pond's edges and at the top speed too. Curving off the pond is tried with a lone skater.
+- That lights don't get a dance with room refused, that one `reach` + 1.25 from every route is never
+  dark, and that they never change the timing. These are tried on random dances.
+- That a dance without lights gives the same files as before there were lights, for both examples.
 - That the search finds the best timing, names the right leader if there's none, and only gives up
   when it may. Its answers on random villages are compared with trying every timing in order.
 - The lines that `check` prints, which are compared with looking at every pair at every millisecond.

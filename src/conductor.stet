@@ -331,6 +331,8 @@ fn Conductor.plan_tick(self, tolerance: Length) -> Tick {
 
   // Lights are guarded too, so that no crossing powers one a second time.
   pulses = coloring.divide(wanted, guarded.union(@dance.lights), pond.supply)
+
+  // The lights are the only other coils that are wanted, and they reach nobody.
   prove every i, skater in @ice.skaters {
     every coil: Coil {
       if lit.has(coil) {
