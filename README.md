@@ -128,43 +128,45 @@ routes sweep over each other.
 All of this is about the simulated pond, and none has been tried on hardware.
 
 **Proved,** of every tick that the planner plays (the claims are in src/conductor.stet):
-- Wherever the skaters have got to when a pulse fires, each feels no coil but the one that was chosen
-  for it, and no two have the same coil.
-- However crowded the tick, each coil that was chosen is fired, exactly once. A skater gets no coil if
-  all that would help could reach a neighbor too, and it may have glided out of its coil's reach by the
-  time that it fires. Either way, steering carries on from where it really is.
-- A light's coil is powered exactly once if no skater could feel it in that tick, or if it's the coil
-  that was chosen for one. Otherwise it isn't powered. "Could feel" is the allowance described above.
+- A skater feels no coil but the one that was chosen for it, wherever it has got to when a pulse
+  fires. No two skaters have the same coil.
+- However crowded the tick, each chosen coil is fired exactly once. That doesn't mean that every skater
+  is pulled. It gets no coil if all that would help could reach a neighbor too, and it may glide out of
+  reach before its coil fires.
+- A light is powered exactly once if no skater could come within its reach in that tick, or if its coil
+  was chosen to pull one. Otherwise it's dark, as it may be for the whole dance.
 - No pulse powers more coils than the supply allows, lights and stray crossings included.
-- Skaters are at least a coil apart, before and after every slot. That's ensured by refusing any tick
-  in which they could come closer.
-- Until the dance is over, everyone is steered to their place at the same time on one clock. It never
-  runs backward or faster than full tempo, and only moves on to a time if everyone is headed within
-  0.3 of a coil of their place for it.
-- Planning ends only when the clock has run out, and everyone is at rest exactly where they began.
-
-It's also proved that two skaters on one route have the same places, exactly their `ahead` apart in
-time and their `shift` apart on the pond, and that no bytes can crash the decoding of a table's header
-or of a tick.
+- Skaters are at least a coil apart, before and after every slot. A dance is refused if they could
+  come closer.
+- Until the dance is over, everyone is steered by one clock, which never runs backward or faster than
+  full tempo. It only moves on to a time if everyone would coast to rest within 0.3 of a coil of their
+  place for that time.
+- A dance that's accepted runs to its end, and leaves everyone at rest exactly where they began.
 
 **Proved,** of timing (the claims are in src/timing.stet and src/spacing.stet):
 - Partners move by exactly the same amount, a multiple of 0.1 s that's within their leeway and half the
   dance's length. Nothing else about the dance changes, so one without parties is planned as written.
-- `build` only plans the dance that timing gave it.
-- The scan for when two skaters are tight skips most milliseconds, but finds the same first time as
-  looking at every one.
+- `build` plans the timed dance, and no other.
+- The quick scan for when two skaters are first tight gives the same answer as looking at every
+  millisecond.
 
-**Where the proofs stop.** The planner's are about the ticks that it plays, and not about passing
-those on to the table or writing them as bytes. They don't say that a dance is accepted, or that
-planning finishes or can't crash. They take as given a skater's place on its route, its home coil, the
-distance between two points, and which coils a pulse powers and how many. Those are only tested.
+**Also proved:**
+- Two skaters on one route are given the same path, offset only by their `ahead` and their `shift`.
+- No file can crash the decoding of a table's header or of a tick.
 
-**Checked on every run,** before anything is written: after each tick, everyone is within 0.75 of a
-coil of their place on the shared clock, until the dance is over and they settle. A dance that fails
-this is refused. It's proved that the check can't be skipped.
+**Checked on every run,** before anything is written:
+- After each tick until settling begins, everyone is within 0.75 of a coil of their place on the
+  shared clock. If not, the dance is refused. It's proved that this check can't be skipped.
+- The chosen timing has room. If not, `pond` crashes. It's proved that this check misses no
+  millisecond. Partners, and two skaters who are in no party, may still be tight with each other.
 
-The search's answer is checked on every run too, and `pond` crashes if it has no room. It's proved
-that a timing which passes has room at every millisecond, taking the starting coils as given.
+**Where the proofs stop.**
+- They cover the ticks that the planner plays. That the table and the GIF hold those same ticks is only
+  tested.
+- They don't say that a dance is accepted, or that planning finishes, is quick or can't crash.
+- They rely on parts that are only tested: reading the dance file (so where the lights are, and who is
+  in which party), a skater's place on its route, its starting coil, the distance between two points,
+  and which coils a pulse powers and how many.
 
 **Only tested:**
 - The table. A separate, brute-force referee replays the tables of the examples and of random dances,
@@ -176,8 +178,9 @@ that a timing which passes has room at every millisecond, taking the starting co
   referee's replay, on a few small dances.
 - That a dance with the room described above isn't refused. Random dances try the spacing with none to
   spare, along the pond's edges and at the top speed too. Curving off the pond is tried with a lone skater.
-- That lights don't get a dance with room refused, that one `reach` + 1.25 from every route is never
-  dark, and that they never change the timing. These are tried on random dances.
+- That lights don't get such a dance refused, that the table powers one `reach` + 1.25 from every route
+  in every tick, and that they never change the timing. These are tried on random dances. A dance
+  with less room may be accepted without its lights and refused with them.
 - That a dance without lights gives the same files as before there were lights, for both examples.
 - That the search finds the best timing, names the right leader if there's none, and only gives up
   when it may. Its answers on random villages are compared with trying every timing in order.
