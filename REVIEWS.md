@@ -75,3 +75,88 @@ README.md or NOTES.md names each of these gaps. Each was tried, and could hurt a
   through links, tables cut short or doubled, and piping `build` into `list` (which refuses it, since
   the report follows the table).
 - The GIFs were read with Go's decoder, and one frame was looked at.
+
+## 2027-01-09, a second look at the same code (cbe4d53)
+
+The two bugs above are still open, and aren't repeated here.
+
+### Bugs
+
+**1. Lights can get a dance refused at its end though it has room, and two skaters get the blame.**
+
+    pond 9 8 supply 1 reach 4 slots 1
+    route a 1
+      at 0 1.7 3.9
+    route b 1
+      at 0 7.4 4.8
+    skater Ada red a
+    skater Ben blue b
+    light 0 0
+    light 4 0
+
+- Right: `pond build` plans it. The two stand 5.77 apart, which is more than README.md's `reach` + 1.25
+  and even its `reach` + 1.7, and `check` says `everyone has room`. README.md says that lights don't get
+  such a dance refused. Without either light, or either skater, it's planned.
+- Seen: exit 1, with `at 1.00 s, Ben is too close to Ada for any coil to pull just one of them`. Nothing
+  points the builder to the lights.
+- It also happens with the usual 4 slots, and with moving skaters. Another case is `pond 19 9 supply 2
+  reach 3`, with a light on every coil of row 0, and skaters who stand for a second at 17.7 3.3, at
+  15.5 7.1 and at 10.9 6.4. It was seen in 49 of about 230,000 random dances with lights and room,
+  always with a reach of 3 or more, and never without lights.
+
+**2. A curve that goes less than 0.2 off the pond can be refused for curving off it.**
+
+    pond 10 6 supply 1 reach 1.25 slots 1
+    route r 1.2
+      at 0    0     0.325
+      at 0.24 0     0.325
+      at 0.48 2.972 0.287
+      at 0.72 0.009 0.536
+      at 0.96 0     0.496
+    skater Ada red r shift 0.015 -0.003
+    skater Ben blue r shift 1.299 2.144
+
+- Right: it's planned. README.md lets a curve go 0.2 past the outermost coils, and Ada's goes 0.198. The
+  two keep 2.502 apart, their top speed is 18.6, and `check` says `everyone has room`. Without Ben, it's
+  planned.
+- Seen: exit 1, with `at 0.79 s, Ada's route curves off the pond`.
+- Lights do the same to a lone, slower skater. This curve goes 0.199 off. It's refused in the same words
+  at 2.78 s, and is planned without its lights:
+
+      pond 4 6 supply 40 reach 1.3 slots 64
+      route r 4
+        at 0 0.576 0
+        at 1 0.52  0
+        at 2 0.54  0.828
+        at 3 0.202 4.346
+      skater Ada red r ahead 1.54 shift -0.068 0.156
+      light 0 0
+      light 1 0
+      light 2 0
+      light 2 1
+      light 2 2
+
+- It's minor. It was seen in 4 of 46,740 dances that curve 0.17 to 0.199 off, all at 0.196 or more and
+  with a reach of 1.3 or less.
+
+### For the owner to decide
+- **Skaters who are written exactly far enough apart can be refused.** On `pond 12 8 supply 2`, take a
+  route that stands at 5 2, Ada on it with `shift -1.3 0`, and Ben with `shift 1.45 0 leeway 1`. They're
+  2.75 apart, but `build` says `no timing has room for Ben`, and `check` says `down to 2.7 apart`.
+  NOTES.md names the rounding, but not that it can refuse a dance.
+- **Nothing limits the GIF, or warns of its size.** Ten minutes of 400 skaters is planned in 3 s, but
+  it plays for 58 minutes, and filming that took 98 s and wrote 867 MB. The report only comes afterward.
+- **A table and a GIF of different dances can be left side by side in two more ways.** One is Ctrl-C
+  during filming. The other is two builds at once with the same outputs (1 of 4 tries). Each file is whole.
+
+### What was tried, and held
+- 191,618 random dances, packed as tightly as README.md allows by a separate reading of the routes, with
+  uneven waypoints, speeds of up to 19.8 and curves off the pond. A quarter had a light on every coil.
+  Also 260,000 dances of up to 60 standing skaters. Only bug 1 got any of them refused.
+- 47,125 such dances with curves of up to 0.45 off the pond. All 1,259 refusals blamed the curve.
+- 400 skaters on a route of up to 108,000 waypoints: `check` took under 2 s. Ten minutes of 400 took 3
+  to 5 s to plan with 64 slots or a supply of 1 or 4,096, and 76 s with 4,096 lights at supply 1.
+- 250 dances of 2 ms to 1 s, on ponds from 2 by 2 to 64 by 64. The report's times and the GIF's length
+  agreed with the table. One frame of the smallest pond was looked at.
+- A dance through a pipe, and in CRLF, Latin-1 or UTF-16. Outputs that are folders, pipes or standard
+  output, or that outgrow a file size limit. A build that was killed while filming left the old GIF whole.
