@@ -402,3 +402,64 @@ test "a light stays on while the skaters settle" with scenarios {
     "Ada starts on column 3, row 6",
   ]))
 }
+
+fn shifted_pair(shift: Str) -> Text {
+  "pond 12 8 supply 2\nroute spot 1\n  at 0 5 2\n"
+    + "skater Ada red spot shift -1.3 0\nskater Ben blue spot shift {shift} 0 leeway 1\n"
+}
+
+test "skaters who are shifted exactly far enough apart have room" with scenarios {
+  expect_command("check", shifted_pair("1.45"), printed(["everyone has room"]))
+}
+
+test "skaters who are shifted exactly far enough apart are planned" with scenarios {
+  expect_command(
+    "build",
+    shifted_pair("1.45"),
+    printed([
+      "1.00 s of dance plays in 1.04 s, and settles in 0.54 s",
+      "21 pulses in 79 ticks",
+      "at most 2 of the supply's 2 coils powered at once",
+      "Ada starts on column 4, row 2",
+      "Ben starts on column 6, row 2",
+    ]),
+  )
+}
+
+test "skaters who are 0.001 closer than that are tight" with scenarios {
+  lines = [
+    "no timing has room for Ben",
+    "Ada and Ben are tight from 0.00 s to 0.99 s, down to 2.7 apart, near column 4, row 2",
+  ]
+
+  expect_command("check", shifted_pair("1.449"), printed(lines, exit_code: 1))
+}
+
+test "a couple on two rings that are exactly far enough apart has room" with scenarios {
+  dance = """
+    pond 18 18 supply 4
+    {ring}
+    route beside 8
+      at 0  5.4  8.95
+      at 1  6.6  6.15
+      at 2  9.4  4.95
+      at 3 12.2  6.15
+      at 4 13.4  8.95
+      at 5 12.2 11.75
+      at 6  9.4 12.95
+      at 7  6.6 11.75
+    skater Ada red ring
+    skater Ben blue beside leeway 1
+    """
+  expect_command("check", dance, printed(["everyone has room"]))
+}
+
+test "a pair that's written 2.3 apart is down to 2.3 apart" with scenarios {
+  expect_command(
+    "check",
+    "{standing("supply 2", "1", [])}skater Ben blue spot shift 2.3 0\n",
+    printed([
+      "Ada and Ben are tight from 0.00 s to 0.99 s, down to 2.3 apart, near column 2, row 2",
+    ]),
+  )
+}
