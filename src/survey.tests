@@ -85,3 +85,62 @@ test "skaters can start tight without ever being tight" {
   still = "route r 1\nat 0 0.51 0.51\nskater A red r\nskater B red r shift 1.945 1.945"
   expect lines_of(dance_file.parse("pond 4 4 supply 1\n{still}")) == ["A and B start tight"]
 }
+
+// Offsets whose length is a whole number: across, down and that length.
+const triangles = [(1, 0, 1), (3, 4, 5), (5, 12, 13), (8, 15, 17), (7, 24, 25), (20, 21, 29)]
+
+// Returns an offset in any direction, in thousandths. Its length is a multiple of `step`, from
+// about `least` to 2500 more, and is returned too.
+fn written_offset(least: Int, step: Int, edit rng: random.Rng) -> (Int, Int, Int) {
+  usable = triangles.filter(sides => step == 1 or step % sides.2 == 0)
+  (across, down, long) = usable[rng.below(usable.size)]
+  length = (least + rng.below(2500)).round_up(if step == 1 { long } else { step })
+  (x, y) = [(across, down), (down, across)][rng.below(2)]
+  (x * length / long * [1, -1][rng.below(2)], y * length / long * [1, -1][rng.below(2)], length)
+}
+
+// Two skaters stand or skate one figure. B is always x and y thousandths from A, by any mix of
+// their shifts and their waypoints.
+fn written_apart(x: Int, y: Int, reach: Int, edit rng: random.Rng) -> Dance {
+  shifts = List.filled_by(4, _ => rng.below(2) * (rng.below(6000) - 3000))
+  (right, down) = (x + shifts[0] - shifts[2], y + shifts[1] - shifts[3])
+  var first = "", second = "", lap = 0
+  for _ in 0..1 + rng.below(5) {
+    (column, row) = (12_000 + rng.below(39_000), 12_000 + rng.below(39_000))
+    first.add("at {lap}e-3 {column}e-3 {row}e-3\n")
+    second.add("at {lap}e-3 {column + right}e-3 {row + down}e-3\n")
+    lap += 1 + rng.below(600)
+  }
+
+  dance_file.parse(
+    "pond 64 64 supply 1 reach {reach}e-3\nroute a {lap}e-3\n{first}route b {lap}e-3\n{second}"
+      + "skater A red a shift {shifts[0]}e-3 {shifts[1]}e-3\n"
+      + "skater B red b shift {shifts[2]}e-3 {shifts[3]}e-3\n"
+  )
+}
+
+// Returns each stretch's first and last millisecond, and its least distance in tenths.
+fn stretches_of(dance: Dance) -> List<(Int, Int, Int)> {
+  Survey.of(dance).stretches.map(stretch => (stretch.first, stretch.last, stretch.tenths))
+}
+
+test "a pair written exactly reach + 1.25 apart is never tight, and one 0.001 closer always is" (
+  seed: u64,
+) {
+  var rng = random.new(seed)
+  (x, y, length) = written_offset(2500, 1, edit rng)
+  expect stretches_of(written_apart(x, y, length - 1250, edit rng)) == []
+
+  closer = written_apart(x, y, length - 1249, edit rng)
+  expect stretches_of(closer) == [(0, closer.length - 1, length / 100)]
+}
+
+test "the least distance is the one that's written, cut to tenths" (seed: u64) {
+  var rng = random.new(seed)
+  (x, y, length) = written_offset(rng.below(2500), 100, edit rng)
+  exact = written_apart(x, y, 4000, edit rng)
+  expect stretches_of(exact) == [(0, exact.length - 1, length / 100)]
+
+  closer = written_apart(length + 99, 0, 4000, edit rng)
+  expect stretches_of(closer) == [(0, closer.length - 1, length / 100)]
+}
