@@ -42,8 +42,8 @@
   changes no file that was there, though it leaves the table if both outputs name one new file.
 - The same dance always gives the same table and the same animation.
 - A dance's milliseconds run from 0 to the one before its length, which is 0 again.
-- Tightness is measured between the places that steering uses, which are in 65,536ths of a coil. So a
-  shift of 1.3 is a hair under 1.3, and `check` cuts it to 1.2.
+- Tightness is measured between the places that steering uses, which are in 65,536ths of a coil. A
+  2,048th of a coil is added to each distance, for their rounding, before it's judged or cut to tenths.
 - `check` orders stretches by their first millisecond, and not by the hundredths that it prints.
 - A party's members all get a "moved" line, even one whose change is a whole number of its laps.
 - A skater with `leeway 0` is a party that can't move, so it still needs room.

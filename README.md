@@ -94,6 +94,12 @@ Two skaters are *tight* at a millisecond if their places are less than `reach` +
 *start tight* if their starting coils are less than `reach` + 0.25 apart. A timing has room if no
 member of a party starts tight with anyone, or is ever tight with anyone outside its party.
 
+A pair that's written exactly `reach` + 1.25 apart isn't tight, by shifts or by waypoints, in any
+direction. A pair that's 0.001 closer is. Between those, rounding may fall either way. The same goes for
+the tenths that `check` prints: a pair written 2.3 apart is down to 2.3, and one at 2.299 is down to 2.2.
+Rounding is coarser along a leg of over about 20 coils, up to 0.002. That only shows if one skater
+follows another there, and they don't reach their waypoints together.
+
 Of the timings with room, `pond` takes the best for the first party in the file, then for the second,
 and so on. Changes rank 0, +0.1, -0.1, +0.2 and onward. `build` plans that dance, and says who moved:
 

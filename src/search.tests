@@ -53,9 +53,8 @@ fn PlainSearch.last_has_room(self, changes: [Int]) -> Bool {
       if other.party == dancer.party { continue }
       for time in 0..length {
         place = @places[i][(time + mine) % length]
-        if place.is_within(pond.reach + 5 * unit / 4, @places[j][(time + theirs) % length]) {
-          return false
-        }
+        needed = pond.reach + 5 * unit / 4 - unit / 2048
+        if place.is_within(needed, @places[j][(time + theirs) % length]) { return false }
       }
     }
   }

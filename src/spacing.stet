@@ -12,6 +12,10 @@ import ./route { max_time }
 const route_margin = 5 * unit / 4
 const home_margin = unit / 4
 
+// Marks are rounded, so two can be a hair closer than they're written. This much is added to their
+// distance before it's judged. It's about half of the 0.001 in which lengths are written.
+pub const allowance = unit / 2048
+
 // The square of the distance between two skaters' marks.
 pub spec fn squared_gap(a: Dancer, b: Dancer, time: Int) -> Int {
   offset(a, b, time, :x) * offset(a, b, time, :x) + offset(a, b, time, :y) * offset(a, b, time, :y)
@@ -21,9 +25,10 @@ spec fn offset(a: Dancer, b: Dancer, time: Int, axis: Axis) -> Int {
   a.place(time, axis) - b.place(time, axis)
 }
 
-// This doesn't use route_margin, so that cutting that breaks the proof.
+// This doesn't use route_margin or allowance, so that changing either breaks the proof.
 pub spec fn are_tight(a: Dancer, b: Dancer, pond: Pond, time: Int) -> Bool {
-  squared_gap(a, b, time) < (pond.reach + 5 * unit / 4) * (pond.reach + 5 * unit / 4)
+  needed = pond.reach + 5 * unit / 4 - unit / 2048
+  squared_gap(a, b, time) < needed * needed
 }
 
 pub fn start_tight(home: Coil, other: Coil, pond: Pond) -> Bool {
@@ -43,7 +48,7 @@ pub data Band { low: Int, high: Int }
 
 // Returns the distances at which two skaters aren't tight.
 pub fn Band.roomy(pond: Pond) -> Band {
-  needed = pond.reach + route_margin
+  needed = pond.reach + route_margin - allowance
   Band { low: needed * needed, high: Int.max_value() }
 }
 

@@ -35,7 +35,7 @@ fn plain_lines(dance: Dance) -> List<Text> {
 
       var run = List<F64>()
       for time in 0..=length {
-        apart = coils_apart(a.mark(time), b.mark(time))
+        apart = coils_apart(a.mark(time), b.mark(time)) + 1.0 / 2048.0
         if time < length and apart < reach + 1.25 {
           run.push(apart)
         } else if run.min() is some(least) {
