@@ -120,3 +120,31 @@ test "a light that's reach + 1.25 from every route is never dark" (
 
   expect missed == 0
 }
+
+test "lights don't keep a skater from settling" {
+  pair = """
+    pond 9 8 supply 1 reach 4 slots 1
+    route a 1
+      at 0 1.7 3.9
+    route b 1
+      at 0 7.4 4.8
+    skater Ada red a
+    skater Ben blue b
+    light 0 0
+    light 4 0
+    """
+  trio = """
+    pond 19 9 supply 2 reach 3
+    route a 1
+      at 0 17.7 3.3
+    route b 1
+      at 0 15.5 7.1
+    route c 1
+      at 0 10.9 6.4
+    skater Ada red a
+    skater Ben blue b
+    skater Cleo green c
+    """
+  text = each(pair, trio + List.filled_by(19, column => "\nlight {column} 0").join(""))
+  expect referee.broken_rule(text, Show.plan(dance_file.parse(text))) is none
+}
