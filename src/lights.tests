@@ -148,3 +148,27 @@ test "lights don't keep a skater from settling" {
   text = each(pair, trio + List.filled_by(19, column => "\nlight {column} 0").join(""))
   expect referee.broken_rule(text, Show.plan(dance_file.parse(text))) is none
 }
+
+// Skaters stand well apart, below a row of lights that puts their tugs off by up to six ticks'
+// time. The reach is about the distance between two coils, so a coil at its edge comes and goes.
+fn dance_with_late_tugs(edit rng: random.Rng) -> Text {
+  distance = (1_000_000 * [2, 4, 5, 8, 9, 10, 13, 16][rng.below(8)]).isqrt()
+  reach = min(distance + rng.below(3), 4000)
+  slots = 1 + rng.below(4)
+  var text = "pond 30 12 supply 1 reach {reach}e-3 slots {slots}\nroute spot 0.2\nat 0 3 6\n"
+  for skater in 0..1 + rng.below(4) {
+    shift = "{7000 * skater + rng.below(1000)}e-3 {rng.below(1000)}e-3"
+    text.add("skater s{skater} red spot shift {shift}\n")
+  }
+
+  for column in 0..1 + rng.below(6 * slots) { text.add("light {column} 0\n") }
+  text
+}
+
+test "skaters with room settle at home, however late the lights make their tugs" (seed: u64) {
+  var rng = random.new(seed)
+  for _ in 0..20 {
+    text = dance_with_late_tugs(edit rng)
+    expect referee.broken_rule(text, Show.plan(dance_file.parse(text))) is none
+  }
+}
