@@ -49,6 +49,8 @@
 - A skater with `leeway 0` is a party that can't move, so it still needs room.
 - If planning refuses a timed dance, no other timing is tried.
 - The search counts its work and not the time, so it gives up on the same dances on any machine.
-- Steering takes no notice of lights. If it picks a light's coil to pull a skater, that one pulse does
-  both jobs.
+- Steering takes no notice of where lights are. If it picks a light's coil to pull a skater, that one
+  pulse does both jobs.
+- If a dance with lights hasn't settled in 100 ticks, a skater only gets a tug that helps whether it
+  lands early or late in the tick. Until then, one may be seen to quiver beside its coil.
 - A light glows in just the frames in which its coil is powered, so it flickers if ticks run very long.

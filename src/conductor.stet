@@ -13,7 +13,7 @@ import ./ice { Ice, Magnet, Skater }
 import ./lights
 import ./pond { Reach, pulse_in, tick_ms }
 import ./route { Time, seconds_text }
-import ./steering
+import ./steering { Tactic }
 import ./zones { Area, Zones }
 
 // The clock only moves on to a time whose marks are all this near to the skaters' resting places.
@@ -29,6 +29,9 @@ const figure_width = unit
 
 // If the clock stands still for this many ticks, waiting longer won't help.
 const patience = 500
+
+// Settling seldom takes this many ticks, unless a skater is being thrown back and forth.
+const usual_settling = 100
 
 pub data Tick {
   areas: List<Area>,     // All that each skater can cover.
@@ -114,7 +117,7 @@ fn Conductor.next_tick(edit self) -> Tick? {
   }
 
   // Partners keep their relative timing, since everyone is near their mark for the same moment.
-  claim before Conductor.play_tick(conductor, _) {
+  claim before Conductor.play_tick(conductor, _, _) {
     if old @clock < conductor.dance.length { conductor.aims_at_marks() }
   }
 
@@ -130,7 +133,7 @@ fn Conductor.next_tick(edit self) -> Tick? {
 
   if @clock < @dance.length {
     @advance_clock()
-    tick = @play_tick(dancing_tolerance)
+    tick = @play_tick(dancing_tolerance, :plain)
     @check_leash()
     return tick
   }
@@ -138,7 +141,10 @@ fn Conductor.next_tick(edit self) -> Tick? {
   if @ice.skaters == @at_home { return none }
   @aims = @at_home.map(skater => skater.position)
   @wait()
-  @play_tick(tolerance: 0)
+
+  // Lights can put off every tug until it overshoots. Without them, the first is always on time.
+  is_overdue = @ticks_waited > usual_settling and not @dance.lights.is_empty()
+  @play_tick(0, if is_overdue { :wary } else { :plain })
 }
 
 // Moves the clock on by a whole tick if everyone can keep up, and otherwise by less or not at all.
@@ -215,7 +221,7 @@ fn Conductor.wait(edit self) {
   fail @trouble_for(slowest, goals[slowest])
 }
 
-fn Conductor.play_tick(edit self, tolerance: Length) -> Tick {
+fn Conductor.play_tick(edit self, tolerance: Length, tactic: Tactic) -> Tick {
   // What's played is one planned tick, with every pulse in its own slot, and that's what's
   // returned.
   claim before Ice.play(_, pulse, _) {
@@ -248,7 +254,7 @@ fn Conductor.play_tick(edit self, tolerance: Length) -> Tick {
   claim identical(self, Conductor { ..old self, ice: @ice })
   claim if succeeds { result.clock == @clock }
 
-  tick = @plan_tick(tolerance)
+  tick = @plan_tick(tolerance, tactic)
   spec start = @ice
   for slot in 0..@dance.pond.slots_for(tick.pulses) {
     invariant slot == Ice.play.calls.size
@@ -269,7 +275,7 @@ fn Conductor.play_tick(edit self, tolerance: Length) -> Tick {
   tick
 }
 
-fn Conductor.plan_tick(self, tolerance: Length) -> Tick {
+fn Conductor.plan_tick(self, tolerance: Length, tactic: Tactic) -> Tick {
   claim if succeeds {
     every pulse in result.pulses { pulse.coil_count() <= @dance.pond.supply }
   }
@@ -288,6 +294,7 @@ fn Conductor.plan_tick(self, tolerance: Length) -> Tick {
         @dance.pond,
         @ice.magnet,
         contested,
+        tactic,
       )
     }
   }
@@ -306,7 +313,8 @@ fn Conductor.plan_tick(self, tolerance: Length) -> Tick {
 
   Zones { guarded, contested } = Zones.of(areas, pond.reach)
   choices = List.filled_by(areas.size, index => {
-    steering.best_coil(@ice.skaters[index], @aims[index], tolerance, pond, @ice.magnet, contested)
+    skater = @ice.skaters[index]
+    steering.best_coil(skater, @aims[index], tolerance, pond, @ice.magnet, contested, tactic)
   })
 
   prove every i, choice in choices {

@@ -4,6 +4,10 @@ import ./geometry { Length, Lines, Point }
 import ./ice { Magnet, Skater }
 import ./pond { Pond }
 
+// Plain steering takes a tug to land at once, though the coil may fire late in the tick. Wary
+// steering judges a coil by the worse of that, and of its tug once the skater has glided to rest.
+pub type Tactic = plain | wary
+
 // Returns the coil that brings the skater's resting place nearest to its aim, or none if it does
 // best to coast. What one tug misses is left in the resting place, for the next to make up. A miss
 // that's within the tolerance isn't worth a pulse, which could slow everyone.
@@ -14,6 +18,7 @@ pub fn best_coil(
   pond: Pond,
   magnet: Magnet,
   contested: CoilSet,
+  tactic: Tactic = :plain,
 ) -> Coil? {
   // It never picks a coil that could reach two skaters, or one that the pond doesn't have.
   claim if result is some(coil) {
@@ -34,7 +39,12 @@ pub fn best_coil(
       coil = Coil { column, row }
       if contested.has(coil) { continue }
       tug = magnet.tug(position, coil) else continue
-      miss = rest.plus(tug).squared_distance(aim)
+      var miss = rest.plus(tug).squared_distance(aim)
+      if tactic is :wary {
+        late_tug = magnet.tug(rest, coil) else continue
+        miss = max(miss, rest.plus(late_tug).squared_distance(aim))
+      }
+
       if miss < least_miss { (best, least_miss) = (coil, miss) }
     }
   }
