@@ -171,3 +171,32 @@ test "a faster route can be refused, though it has the room" {
   expect refusal("{text}skater A red r shift 1.137 0\nskater B red r shift 0 2.228")
     == "at 0.10 s, A is too close to B for any coil to pull just one of them"
 }
+
+test "a curve that goes just under 0.2 off the pond is skated, with a partner or with lights" {
+  with_partner = """
+    pond 10 6 supply 1 reach 1.25 slots 1
+    route r 1.2
+      at 0    0     0.325
+      at 0.24 0     0.325
+      at 0.48 2.972 0.287
+      at 0.72 0.009 0.536
+      at 0.96 0     0.496
+    skater Ada red r shift 0.015 -0.003
+    skater Ben blue r shift 1.299 2.144
+    """
+  with_lights = """
+    pond 4 6 supply 40 reach 1.3 slots 64
+    route r 4
+      at 0 0.576 0
+      at 1 0.52  0
+      at 2 0.54  0.828
+      at 3 0.202 4.346
+    skater Ada red r ahead 1.54 shift -0.068 0.156
+    light 0 0
+    light 1 0
+    light 2 0
+    light 2 1
+    light 2 2
+    """
+  expect_skated(each(with_partner, with_lights))
+}
