@@ -200,3 +200,33 @@ test "a curve that goes just under 0.2 off the pond is skated, with a partner or
     """
   expect_skated(each(with_partner, with_lights))
 }
+
+// A route dips off the top of the pond by just under 0.2, about midway between two coils. There
+// may be a partner, and there may be lights.
+fn deepest_curve(edit rng: random.Rng) -> Text {
+  reach = 1250 + up_to(100, edit rng)
+  quarter = 200 + rng.below(600)
+  var text = pond_line(6000, 3000, reach, edit rng) + "route r {4 * quarter}e-3\n"
+
+  // It goes off by an eighth of the depth of its other two waypoints.
+  depth = 1590 + rng.below(10)
+  for stop, y in [0, 0, depth, depth] {
+    text.add("at {stop * quarter}e-3 {1440 + 4 * rng.below(30) + stop}e-3 {y}e-3\n")
+  }
+
+  ahead = "ahead {(2 + rng.below(2)) * quarter + rng.below(quarter)}e-3"
+  text.add("skater A red r {ahead}\n")
+  if rng.below(2) == 0 { text.add("skater B red r {ahead} shift 3 0\n") }
+  if rng.below(2) == 0 {
+    for coil in 0..7 * 4 {
+      if rng.below(4) == 0 { text.add("light {coil % 7} {coil / 7}\n") }
+    }
+  }
+
+  text
+}
+
+test "a curve may go 0.2 off the pond, where the coils can only pull along the edge" (seed: u64) {
+  var rng = random.new(seed)
+  for _ in 0..20 { expect_skated(deepest_curve(edit rng)) }
+}
