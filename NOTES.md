@@ -35,6 +35,8 @@
 - No part of a route is left out, however brief. It slows the dance, or the dance is refused.
 - When a skater can't keep up, the refusal blames whichever accounts for most of its lag: its nearest
   neighbor, a curve off the pond, or a leap in its route.
+- If everyone has stopped for a skater that can't follow an allowed curve off the pond, it's tugged
+  sideways and back, which brings it nearer to the edge. The dance pauses for a moment.
 - A dance is refused once its clock has stood still for 500 ticks, or settling has taken that long.
 - A passage is reported as slowed, by whole seconds, when it plays at under 90% of full tempo.
 - A refused dance writes nothing. Each file is replaced whole or not at all, the table first.

@@ -183,7 +183,8 @@ All of this is about the simulated pond, and none has been tried on hardware.
 - The animation. Each frame's skaters, tracks, coils, lights, lamps and timeline are compared with the
   referee's replay, on a few small dances.
 - That a dance with the room described above isn't refused. Random dances try the spacing with none to
-  spare, along the pond's edges and at the top speed too. Curving off the pond is tried with a lone skater.
+  spare, along the pond's edges and at the top speed too. Curving off the pond is tried with a lone skater,
+  and at its deepest with a partner and with lights.
 - That lights don't get such a dance refused, that the table powers one `reach` + 1.25 from every route
   in every tick, and that they never change the timing. These are tried on random dances. A dance
   with less room may be accepted without its lights and refused with them.

@@ -25,6 +25,9 @@ const leash = 3 * unit / 4
 // A skater that's headed this near to its mark is left to coast.
 const dancing_tolerance = unit / 10
 
+// A route may curve 0.2 off the pond, and its marks may be rounded by 0.002.
+const max_curve = unit / 5 + unit / 500
+
 const figure_width = unit
 
 // If the clock stands still for this many ticks, waiting longer won't help.
@@ -133,7 +136,7 @@ fn Conductor.next_tick(edit self) -> Tick? {
 
   if @clock < @dance.length {
     @advance_clock()
-    tick = @play_tick(dancing_tolerance, :plain)
+    tick = @play_tick(dancing_tolerance, if @is_stuck_at_edge() { :tacking } else { :plain })
     @check_leash()
     return tick
   }
@@ -213,12 +216,31 @@ fn Conductor.wait(edit self) {
   @ticks_waited += 1
   if @ticks_waited <= patience { return }
 
+  (index, goal) = @slowest()
+  fail @trouble_for(index, goal)
+}
+
+// Returns the skater that's furthest from where the dance next needs it, and that place.
+fn Conductor.slowest(self) -> (Int, Point) {
   is_dancing = @clock < @dance.length
   goals = if is_dancing { @dance.dancers.map(dancer => dancer.mark(@clock + 1)) } else { @aims }
   lags =
     List.filled_by(goals.size, index => @ice.skaters[index].rest.squared_distance(goals[index]))
-  slowest = lags.find_max_by(lag => lag) else panic("only a skater can hold up the dance")
-  fail @trouble_for(slowest, goals[slowest])
+  index = lags.find_max_by(lag => lag) else panic("only a skater can hold up the dance")
+  (index, goals[index])
+}
+
+// Midway between two coils of the pond's edge, either would pull a skater too far sideways. Returns
+// whether plain steering would leave the clock waiting for ever there, on a curve that's allowed.
+fn Conductor.is_stuck_at_edge(self) -> Bool {
+  if @ticks_waited == 0 or @ice.skaters.any(skater => skater.position != skater.rest) {
+    return false
+  }
+
+  (index, goal) = @slowest()
+  @trouble_for(index, goal).cause is :off_pond(_)
+    and goal.is_within(max_curve, @dance.pond.nearest_to(goal))
+    and @plan_tick(dancing_tolerance, :plain).choices.all(choice => choice is none)
 }
 
 fn Conductor.play_tick(edit self, tolerance: Length, tactic: Tactic) -> Tick {

@@ -4,9 +4,14 @@ import ./geometry { Length, Lines, Point }
 import ./ice { Magnet, Skater }
 import ./pond { Pond }
 
-// Plain steering takes a tug to land at once, though the coil may fire late in the tick. Wary
-// steering judges a coil by the worse of that, and of its tug once the skater has glided to rest.
-pub type Tactic = plain | wary
+pub type Tactic =
+  // It takes a tug to land at once, though the coil may fire late in the tick.
+  | plain
+  // It judges a coil by the worse of that, and of its tug once the skater has glided to rest.
+  | wary
+  // If the aim is off the pond, it takes the coil that's nearest to it, even to miss by more. That
+  // pulls the skater sideways but nearer to the edge, and plain steering then pulls it back.
+  | tacking
 
 // Returns the coil that brings the skater's resting place nearest to its aim, or none if it does
 // best to coast. What one tug misses is left in the resting place, for the next to make up. A miss
@@ -33,14 +38,18 @@ pub fn best_coil(
 
   rows = Lines.near(position.y, position.y, magnet.reach)
   columns = Lines.near(position.x, position.x, magnet.reach)
-  var best: Coil? = none, least_miss = rest.squared_distance(aim)
+  is_tacking = tactic is :tacking and not pond.holds(aim)
+  var best: Coil? = none
+  var least_miss = if is_tacking { Int.max_value() } else { rest.squared_distance(aim) }
   for row in rows.first..min(rows.end, pond.rows) {
     for column in columns.first..min(columns.end, pond.columns) {
       coil = Coil { column, row }
       if contested.has(coil) { continue }
       tug = magnet.tug(position, coil) else continue
       var miss = rest.plus(tug).squared_distance(aim)
-      if tactic is :wary {
+      if is_tacking {
+        miss = Point.of_coil(coil).squared_distance(aim)
+      } else if tactic is :wary {
         late_tug = magnet.tug(rest, coil) else continue
         miss = max(miss, rest.plus(late_tug).squared_distance(aim))
       }
