@@ -463,3 +463,44 @@ test "a pair that's written 2.3 apart is down to 2.3 apart" with scenarios {
     ]),
   )
 }
+
+test "build ends its report with the lights that never glow, by row and then column"
+    with scenarios {
+  expect_command(
+    "build",
+    standing("supply 2", "1", ["3 3", "4 2", "1 3", "2 2", "3 1"]),
+    printed([
+      "1.00 s of dance plays in 1.00 s, and settles in 0.00 s",
+      "50 pulses in 50 ticks",
+      "at most 1 of the supply's 2 coils powered at once",
+      "Ada starts on column 2, row 2",
+      "the light on column 3, row 1 never glows",
+      "the light on column 2, row 2 never glows",
+      "the light on column 1, row 3 never glows",
+      "the light on column 3, row 3 never glows",
+    ]),
+  )
+}
+
+test "check doesn't look for lights that never glow" with scenarios {
+  expect_command("check", standing("supply 2", "1", ["3 3"]), printed(["everyone has room"]))
+}
+
+test "a light that's only dark for a while isn't reported" with scenarios {
+  dance = """
+    pond 20 16 supply 1
+    route ring 12
+      at 0  3 6
+      at 3  8 2
+      at 6 13 6
+      at 9  8 10
+    skater Ada red ring
+    light 3 6
+    """
+  expect_command("build", dance, printed([
+    "12.00 s of dance plays in 12.00 s, and settles in 0.46 s",
+    "784 pulses in 623 ticks",
+    "at most 1 of the supply's 1 coils powered at once",
+    "Ada starts on column 3, row 6",
+  ]))
+}
