@@ -172,3 +172,28 @@ test "skaters with room settle at home, however late the lights make their tugs"
     expect referee.broken_rule(text, Show.plan(dance_file.parse(text))) is none
   }
 }
+
+test "the report ends with just the lights that the table never powers" (
+  seed: u64,
+  reach: ReachThousandths,
+) {
+  text = random_dance(seed, reach)
+  planned = Show.plan(dance_file.parse(text))
+  powered = Set.of(referee.slots_of(text, planned).flat_map(((slot, _)) => slot.powered))
+  expected = PlainDance.of(text).lights
+    .filter(light => not powered.has(light))
+    .sorted_by(((column, row)) => (row, column))
+    .map(((column, row)) => "the light on column {column}, row {row} never glows")
+
+  report = planned.report()
+  last_skater =
+    report.find_last_where(line => line.contains("starts on")) else panic("there are two")
+  expect report[last_skater + 1..] == expected
+}
+
+test "a light that only glows to pull a skater home isn't reported" {
+  // Ada is never out of its reach.
+  text = "pond 6 3 supply 1\nroute r 1\nat 0 1 1\nat 0.5 1.3 1\nskater Ada red r\nlight 1 1"
+  expect times_powered(text, 1, 1).has(1)
+  expect Show.plan(dance_file.parse(text)).report().last() == "Ada starts on column 1, row 1"
+}
