@@ -1,10 +1,7 @@
 # Notes
 
 ## Open questions
-1. What should a light do when a skater comes within its coil's reach? The ticket powers it in every
-   tick, but then it would tug that skater, which rule 1 and SPEC.md forbid. For now it's dark in just
-   those ticks, and the report doesn't say so. The other choice is to refuse such a dance, which would
-   keep lights off every route.
+None.
 
 ## Rules that must always hold
 1. No skater is tugged by a coil that wasn't meant for it.
@@ -20,6 +17,7 @@
     in a tick in which it could break rule 1.
 11. Lights never change which timing is chosen.
 12. A dance without lights gives the report, table and animation that it did before there were lights.
+13. The report names just the lights that the table never powers.
 
 ## Other rules
 - A skater's own coil may not reach its neighbor, since that tugs the wrong figure too.

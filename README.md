@@ -69,8 +69,12 @@ tick, from the dance's first to the last of settling.
 out of each tick in which a skater could be within `reach` of it. That allows for where the skater is
 gliding to, and for 0.16 of a coil each way if it's being tugged. It still glows in a tick when its coil
 is the one that pulls that skater, and is then amber in the middle. So a light on a route flickers, and
-one beside a standing skater stays dark. The report doesn't mention either. A light that's `reach` +
-1.25 from every route is never dark.
+one beside a standing skater stays dark. A light that's `reach` + 1.25 from every route is never dark.
+
+`build` ends its report with a line for each light that no pulse of the table powers, by row and then
+column. It still exits with 0. A light that's powered even once, for any reason, gets no line.
+
+    the light on column 3, row 3 never glows
 
 Lights share pulses with each other and with the skaters' coils, and count in the report's pulses and
 powered coils. Too many for the slots make ticks run long, which slows the dance. Lights in one row or
@@ -188,6 +192,7 @@ All of this is about the simulated pond, and none has been tried on hardware.
 - That lights don't get such a dance refused, that the table powers one `reach` + 1.25 from every route
   in every tick, and that they never change the timing. These are tried on random dances. A dance
   with less room may be accepted without its lights and refused with them.
+- That the report names just the lights that the referee never sees powered, on random dances.
 - That a dance without lights gives the same files as before there were lights, for both examples.
 - That the search finds the best timing, names the right leader if there's none, and only gives up
   when it may. Its answers on random villages are compared with trying every timing in order.

@@ -26,6 +26,10 @@ pub fn CoilSet.has(self, coil: Coil) -> Bool { has_line(@rows[coil.row], coil.co
 
 pub fn CoilSet.add(edit self, coil: Coil) { @rows[coil.row] |= line_mask(coil.column) }
 
+pub fn CoilSet.remove_powered(edit self, pulse: Pulse) {
+  each_line(pulse.rows, row => @rows[row] &= ~pulse.columns)
+}
+
 pub fn CoilSet.is_empty(self) -> Bool { @rows.all(columns => columns == 0) }
 
 pub fn CoilSet.union(self, other: CoilSet) -> CoilSet {

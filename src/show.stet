@@ -1,4 +1,5 @@
 // A dance that has been planned from start to finish: its pulse table, and how its timing came out.
+import ./coils { CoilSet, each_line }
 import ./conductor
 import ./dance { Dance }
 import ./pond { tick_ms }
@@ -17,6 +18,7 @@ pub type Show {
   // millisecond as the pond's number of slots, so that nothing has to be rounded.
   delays: List<Int>,
 
+  dark_lights: CoilSet,  // Those that no pulse of the table powers.
   dancing_slots: Int = 0,
   settling_slots: Int = 0,
   pulse_count: Int = 0,
@@ -24,7 +26,8 @@ pub type Show {
 }
 
 pub fn Show.plan(dance: Dance) -> Show {
-  var show = Show { dance, delays: List.filled(dance.length.ceil_div(1000), 0) }
+  delays = List.filled(dance.length.ceil_div(1000), 0)
+  var show = Show { dance, delays, dark_lights: dance.lights }
   var builder = pulse_table.Builder.new(dance.pond), clock = 0
   conductor.perform(dance, tick => {
     builder.add_tick(tick.pulses)
@@ -41,7 +44,10 @@ pub fn Show.plan(dance: Dance) -> Show {
     clock = tick.clock
     show.clocks.push(u32(clock))
     show.pulse_count += tick.pulses.size
-    for pulse in tick.pulses { show.most_coils = max(show.most_coils, pulse.coil_count()) }
+    for pulse in tick.pulses {
+      show.most_coils = max(show.most_coils, pulse.coil_count())
+      show.dark_lights.remove_powered(pulse)
+    }
   })
 
   show.table_bytes = builder.finish()
@@ -94,6 +100,10 @@ pub fn Show.report(self, moves: [Text] = []) -> List<Text> {
   for dancer in @dance.dancers {
     home = dancer.home(@dance.pond)
     lines.push("{dancer.name} starts on column {home.column}, row {home.row}")
+  }
+
+  for row, columns in @dark_lights.rows {
+    each_line(columns, column => lines.push("the light on column {column}, row {row} never glows"))
   }
 
   lines
