@@ -300,3 +300,23 @@ test "a skater faces the way that it's going" {
     .first_where(offset => movie.color(frame, (x + offset, y - 21)) is :ink)
   expect eye is some(offset) and offset.sign() == heading
 }
+
+// Returns the frames in which there's no glow around a coil.
+fn dark_frames(movie: Movie, column: Int, row: Int) -> List<Int> {
+  (x, y) = pixel_at(Place { x: F64(column), y: F64(row) })
+  frames = List.filled_by(movie.frames.size, frame => frame)
+  frames.filter(frame => movie.color(frame, (x + 4, y + 4)) is not :window)
+}
+
+test "a light that's powered in every tick glows in the first frame too" {
+  text = """
+    pond 12 8 supply 1
+    route spot 1
+      at 0 2.3 2.3
+    skater Ada red spot
+    skater Ben blue spot shift 4.9 0
+    light 11 7
+    """
+  movie = movie_of(Show.plan(dance_file.parse(text)))
+  expect movie.frames.size == 38 and dark_frames(movie, 11, 7) == []
+}
