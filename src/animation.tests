@@ -1,3 +1,4 @@
+import random
 import ./dance_file
 import ./gif_reader { Movie }
 import ./plain_dance { Place }
@@ -319,4 +320,28 @@ test "a light that's powered in every tick glows in the first frame too" {
     """
   movie = movie_of(Show.plan(dance_file.parse(text)))
   expect movie.frames.size == 38 and dark_frames(movie, 11, 7) == []
+}
+
+test "a light is only dark in a frame if the 40 ms up to it pass without its pulse" (seed: u64) {
+  var rng = random.new(seed)
+  slots = [1, 2, 3, 4, 9][rng.below(5)]
+  var text =
+    "pond 9 6 supply {1 + rng.below(2)} slots {slots}\nroute spot {1 + rng.below(200)}e-3\n"
+      + "at 0 {rng.below(2) * rng.below(1000)}e-3 {rng.below(2) * rng.below(1000)}e-3\n"
+      + "skater Ada red spot\nskater Ben blue spot shift 4 0\n"
+  columns = List.filled_by(1 + rng.below(5), i => 2 * i)
+  for column in columns { text.add("light {column} 5\n") }
+
+  planned = Show.plan(dance_file.parse(text))
+  (movie, replay) = (movie_of(planned), referee.slots_of(text, planned))
+  for column in columns {
+    // The table repeats, so the time before the first frame is the end of the table.
+    unpowered = List.filled_by(movie.frames.size, frame => frame).filter(frame => {
+      not (2 * slots).any_below(back => {
+        replay[(2 * slots * frame - back).floor_mod(replay.size)].0.powered.has((column, 5))
+      })
+    })
+
+    expect dark_frames(movie, column, 5) == unpowered
+  }
 }
