@@ -53,4 +53,5 @@ None.
   pulse does both jobs.
 - If a dance with lights hasn't settled in 100 ticks, a skater only gets a tug that helps whether it
   lands early or late in the tick. Until then, one may be seen to quiver beside its coil.
-- A light glows in just the frames in which its coil is powered, so it flickers if ticks run very long.
+- A light glows in a frame just if its coil was powered in the 40 ms up to it, so it flickers if ticks
+  run very long. For the first frame, those reach back into the table's end, and may overlap the last's.

@@ -71,6 +71,9 @@ gliding to, and for 0.16 of a coil each way if it's being tugged. It still glows
 is the one that pulls that skater, and is then amber in the middle. So a light on a route flickers, and
 one beside a standing skater stays dark. A light that's `reach` + 1.25 from every route is never dark.
 
+In the GIF, a light that's powered in every tick glows in every frame, unless ticks run so long that a
+frame's whole 40 ms passes without its pulse.
+
 `build` ends its report with a line for each light that no pulse of the table powers, by row and then
 column. It still exits with 0. A light that's powered even once, for any reason, gets no line.
 

@@ -1,12 +1,12 @@
 // Films a show in real time. The skaters are simulated afresh from the bytes of the pulse table, so
 // the film shows what the table does, and not what the planner meant it to do.
 import ./canvas { Canvas, Color }
-import ./coils { Coil, Pulse, each_line }
+import ./coils { Coil, CoilSet, Pulse, each_line }
 import ./dance { Coat }
 import ./geometry { Point }
 import ./gif
 import ./ice { Ice }
-import ./pond { tick_ms }
+import ./pond { Pond, tick_ms }
 import ./pulse_table { Table }
 import ./show { Show }
 import ./village { pixel_of }
@@ -47,7 +47,14 @@ type Scene {
   tugging: List<Coil> = [],
 
   cooling: List<Coil> = [],  // The coils that were tugging in the last frame.
+
+  // The slots of a whole frame's time, which is what the lights show. The first frame can follow
+  // the last much sooner than that, and a steady light mustn't blink there.
+  recent: Deque<Firing> = Deque(),
 }
+
+// One slot's pulse, and the coils of it that pulled a skater.
+type Firing { pulse: Pulse, tugging: List<Coil> = [] }
 
 // The track has the pixel where the skater was in each recent frame, oldest first.
 type Figure { track: Deque<(Int, Int)> = Deque(), faces_left: Bool = false }
@@ -63,12 +70,17 @@ fn Scene.new(planned: Show) -> Scene {
 // Plays the whole table once, and calls on_frame whenever a frame is due.
 fn Scene.replay<E>(edit self, planned: Show, on_frame: fn(Scene) fails E) {
   pond = planned.dance.pond
+  frame_slots = ticks_per_frame * pond.slots
   var slots_played = 0
   opened = Table.open(planned.table_bytes) catch _ { panic("the planner wrote a bad table") }
   opened.each_tick((tick, pulses) => pond.each_slot(pulses, pulse => {
-    @ice.play(pulse, (_, coil) => @tugging.push(coil))
+    var firing = Firing { pulse }
+    @ice.play(pulse, (_, coil) => firing.tugging.push(coil))
     @pulses.push(pulse)
-    if slots_played % (ticks_per_frame * pond.slots) == 0 {
+    @tugging.extend(firing.tugging)
+    @recent.push_back(firing)
+    if @recent.size > frame_slots { _ = @recent.pop_front() }
+    if slots_played % frame_slots == 0 {
       @clock = planned.clocks[tick]
       @follow_skaters()
       on_frame(self)
@@ -116,8 +128,9 @@ fn timeline_pixel(time: Int, planned: Show, picture: Canvas) -> (Int, Int) {
 
 fn Scene.draw(self, planned: Show, edit picture: Canvas) {
   for coil in @cooling { mark(coil, 4, :fading, edit picture) }
-  for pulse in @pulses { draw_pulse(pulse, planned, edit picture) }
+  for pulse in @pulses { draw_pulse(pulse, planned.dance.pond, edit picture) }
   for coil in @tugging { mark(coil, 4, :lit, edit picture) }
+  @draw_lights(planned.dance.lights, edit picture)
   for figure in @figures { figure.draw_track(edit picture) }
 
   back_to_front =
@@ -131,25 +144,36 @@ fn Scene.draw(self, planned: Show, edit picture: Canvas) {
   picture.disc(x, y, 5, :horizon)
 }
 
-// Lights the drivers' lamps, and marks every crossing that they power. A light glows instead.
-fn draw_pulse(pulse: Pulse, planned: Show, edit picture: Canvas) {
+// Lights the drivers' lamps, and marks every crossing that they power.
+fn draw_pulse(pulse: Pulse, pond: Pond, edit picture: Canvas) {
   each_line(pulse.columns, column => {
-    (x, y) = village.column_lamp(column, planned.dance.pond)
+    (x, y) = village.column_lamp(column, pond)
     picture.disc(x, y, 2, :lit)
   })
 
   each_line(pulse.rows, row => {
     (x, y) = village.row_lamp(row)
     picture.disc(x, y, 2, :lit)
-    each_line(pulse.columns, column => {
-      coil = Coil { column, row }
-      if planned.dance.lights.has(coil) {
-        draw_glow(coil, edit picture)
-      } else {
-        mark(coil, 2, :ghost, edit picture)
-      }
-    })
+    each_line(pulse.columns, column => mark(Coil { column, row }, 2, :ghost, edit picture))
   })
+}
+
+// A glow covers its coil's mark, so one that's pulling a skater is marked again.
+fn Scene.draw_lights(self, lights: CoilSet, edit picture: Canvas) {
+  for Firing { pulse, .. } in @recent {
+    each_line(pulse.rows, row => {
+      each_line(
+        pulse.columns & lights.rows[row],
+        column => draw_glow(Coil { column, row }, edit picture),
+      )
+    })
+  }
+
+  for firing in @recent {
+    for coil in firing.tugging {
+      if lights.has(coil) { mark(coil, 4, :lit, edit picture) }
+    }
+  }
 }
 
 // It only uses the village's colors, since a new one would change the palette of every film.

@@ -157,12 +157,20 @@ fn trio_with_lights(slots: Int) -> Text {
   trio_with(slots) + lights.map(((column, row)) => "\nlight {column} {row}").join("")
 }
 
+// Returns the slots of the 40 ms up to a frame. The table repeats, so for the first frame those are
+// mostly from its end.
+fn slots_before(frame: Int, replay: [(Slot, Int)], slots: Int) -> List<Slot> {
+  List.filled_by(2 * slots, back => replay[(2 * slots * frame - back).floor_mod(replay.size)].0)
+}
+
 test "a light glows in just the frames in which the table powers its coil" {
   text = trio_with_lights(each(1, 3))
   planned = Show.plan(dance_file.parse(text))
   movie = movie_of(planned)
+  replay = referee.slots_of(text, planned)
   var seen = Set<(Color, Color)>()
   for frame, exposure in exposures_of(text, planned) {
+    slots = slots_before(frame, replay, planned.dance.pond.slots)
     for row in 0..7 {
       for column in 0..11 {
         (x, y) = pixel_at(Place { x: F64(column), y: F64(row) })
@@ -171,10 +179,10 @@ test "a light glows in just the frames in which the table powers its coil" {
         if [middle, halo].any(color => color is :track | :old_track) { continue }
 
         coil = (column, row)
-        glows = lights.has(coil) and exposure.slots.any(slot => slot.powered.has(coil))
+        glows = lights.has(coil) and slots.any(slot => slot.powered.has(coil))
         expect halo == if glows { Color.window } else { Color.ice_shine }
         if glows {
-          is_tugging = exposure.slots.any(slot => slot.tugging.has(coil))
+          is_tugging = slots.any(slot => slot.tugging.has(coil))
           expect middle == if is_tugging { Color.lit } else { Color.snow }
         }
 
@@ -335,11 +343,8 @@ test "a light is only dark in a frame if the 40 ms up to it pass without its pul
   planned = Show.plan(dance_file.parse(text))
   (movie, replay) = (movie_of(planned), referee.slots_of(text, planned))
   for column in columns {
-    // The table repeats, so the time before the first frame is the end of the table.
     unpowered = List.filled_by(movie.frames.size, frame => frame).filter(frame => {
-      not (2 * slots).any_below(back => {
-        replay[(2 * slots * frame - back).floor_mod(replay.size)].0.powered.has((column, 5))
-      })
+      not slots_before(frame, replay, slots).any(slot => slot.powered.has((column, 5)))
     })
 
     expect dark_frames(movie, column, 5) == unpowered
