@@ -3,19 +3,34 @@
 set -eu
 
 # Ten minutes of 400 skaters, each on a route of its own that sweeps over its neighbors' routes.
+# It takes their spacing, the seconds between waypoints, and the end of each skater's line.
 formation() {
   echo 'pond 64 64 supply 40'
-  awk -v options="$1" 'BEGIN { for (i = 0; i < 400; i++) {
+  awk -v gap="$1" -v leg="$2" -v options="$3" 'BEGIN { for (i = 0; i < 400; i++) {
     printf "route r%d 600\n", i
-    for (k = 0; k < 200; k++)
-      printf "at %d %.1f %.1f\n", 3 * k, 1 + i % 20 * 3.1 + k % 2 * 2, 1 + int(i / 20) * 3.1 + int(k / 2) % 2 * 2
+    for (k = 0; k < 600 / leg; k++)
+      printf "at %d %.2f %.2f\n", leg * k, 1 + i % 20 * gap + k % 2 * 2, 1 + int(i / 20) * gap + int(k / 2) % 2 * 2
     printf "skater s%d blue r%d %s\n", i, i, options
   } }'
 }
-formation '' > fixed.pond
+formation 3.1 3 '' > fixed.pond
 [ "$("$PROGRAM" check fixed.pond)" = 'everyone has room' ]
-formation 'leeway 4' > free.pond
+formation 3.1 3 'leeway 4' > free.pond
 [ "$("$PROGRAM" check free.pond)" = 'everyone has room' ]
+
+# With no room to spare, or too little, they're checked in seconds too, and nobody has to move.
+for leg in 150 3; do
+  formation 2.75 $leg '' > close.pond
+  [ "$(timeout 20 "$PROGRAM" check close.pond)" = 'everyone has room' ]
+  formation 2.75 $leg 'leeway 1' > close.pond
+  "$PROGRAM" build close.pond > report
+  [ "$(grep -c 'starts on' report)" = 400 ]
+  [ "$(grep -c 'is moved by' report)" = 0 ]
+done
+formation 2.5 3 '' > tight.pond
+timeout 20 "$PROGRAM" check tight.pond > report
+[ "$(grep -c 'are tight from 0.00 s to 599.99 s, down to 2.5 apart' report)" = 760 ]
+[ "$(wc -l < report)" -eq 760 ]
 
 # Five skaters share a loop for a whole day, so that the search has to spread them out.
 loop() {
