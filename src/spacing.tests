@@ -1,4 +1,5 @@
 import random
+import ./dance { Dance }
 import ./dance_file
 import ./random_village
 
@@ -73,4 +74,44 @@ test "partners in step take one look, and those a millisecond out of step don't"
   var work = 0
   expect first_tight("{pair} 600 shift 2.75 0", edit work) is none and work == 1
   expect first_tight("{pair} 600.001 shift 2.75 0", edit work) is some(time) and time >= 300_000
+}
+
+// Two skaters follow one figure in step, each on a route of its own. B's is written from another
+// waypoint on, and may go around twice. Returns the dance, and how many legs they each skate.
+fn formation(x: Int, y: Int, reach: Int, longest_leg: Int, edit rng: random.Rng) -> (Dance, Int) {
+  legs = List.filled_by(2 + rng.below(6), _ => {
+    (1 + rng.below(longest_leg), 5000 + rng.below(50_000), 5000 + rng.below(50_000))
+  })
+
+  (skipped, laps) = (rng.below(legs.size), 1 + rng.below(2))
+  lap = legs.sum(leg => leg.0)
+  var text = "pond 64 64 supply 1 reach {reach}e-3\nroute a {lap}e-3\n", time = 0
+  for (duration, column, row) in legs {
+    text.add("at {time}e-3 {column}e-3 {row}e-3\n")
+    time += duration
+  }
+
+  text.add("route b {laps * lap}e-3\n")
+  time = 0
+  for i in skipped..skipped + laps * legs.size {
+    (duration, column, row) = legs[i % legs.size]
+    text.add("at {time}e-3 {column + x}e-3 {row + y}e-3\n")
+    time += duration
+  }
+
+  ahead = rng.below(lap)
+  text.add("skater A red a ahead {ahead + legs[..skipped].sum(leg => leg.0)}e-3\n")
+  (dance_file.parse("{text}skater B red b ahead {ahead}e-3"), laps * legs.size)
+}
+
+test "a pair in formation takes about one look for each leg, with however little to spare" (
+  seed: u64,
+) {
+  var rng = random.new(seed)
+  (x, y) = (1800 + rng.below(1900), (1800 + rng.below(1900)) * [1, -1][rng.below(2)])
+  reach = max((x * x + y * y).isqrt() - 1250 - [0, 1, rng.below(100)][rng.below(3)], 1250)
+  (dance, legs) = formation(x, y, reach, 60_000, edit rng)
+  var work = 0
+  expect not ever_tight(dance.dancers[0], dance.dancers[1], dance.pond, edit work)
+  expect work <= 2 * (legs + 1)
 }
