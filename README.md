@@ -134,7 +134,19 @@ crowded ten-minute route take several minutes.
 4. `everyone has room`, if timing wasn't refused and nobody is tight or starts tight.
 
 It checks ten minutes of 400 well-spaced skaters in under a second, or in 3 to 6 seconds if their
-routes sweep over each other.
+routes sweep over each other. A formation takes under a second however close it is, if everyone's route
+has the same shape and they reach their waypoints together. With ten waypoints a second it takes 4.
+
+**Other close formations stay slow.** That's where neighbors keep moving with little room to spare, and
+are out of step, even by a millisecond, or their routes differ in shape, as when a formation turns.
+
+| Room to spare | 0.1 | 0.05 | 0.01 | 0.002 or less |
+|-|-|-|-|-|
+| Ten minutes of 400, at about a coil a second | 4 s | 8 s | 35 s | 1 minute |
+
+Tight neighbors are as slow if they stay that little above a whole number of tenths apart. So is a
+formation in step whose spacing is about 0.0005 under either limit, where rounding decides. With `leeway`,
+the search for a timing gives up on those that take more than about 10 s.
 
 ## How sure it is
 

@@ -3,7 +3,7 @@
 import ./coils { Coil, CoilSet }
 import ./geometry { Axis, Point, unit }
 import ./pond { Pond }
-import ./route { Route, Time }
+import ./route { Leg, Route, Time }
 
 pub type Coat = red | orange | yellow | green | blue | purple | pink | black
 
@@ -41,6 +41,8 @@ pub spec fn Dancer.place(self, time: Int, axis: Axis) -> Int {
 }
 
 pub fn Dancer.odometer(self, time: Int) -> Int { @route.odometer(time + @ahead) }
+
+pub fn Dancer.leg(self, time: Int) -> Leg { @route.leg(time + @ahead) }
 
 // Returns the dancer that much further ahead, with its `ahead` brought within its lap.
 pub fn Dancer.moved_by(self, change: Int) -> Dancer {

@@ -3,11 +3,11 @@ import ./plain_dance { Place, PlainDance }
 
 type Thousandths = Int where 0 <= it <= 40_000
 type Gap = Int where 1 <= it <= 100_000
-data Leg { x: Thousandths, y: Thousandths, gap: Gap, is_pause: Bool }
+data DrawnLeg { x: Thousandths, y: Thousandths, gap: Gap, is_pause: Bool }
 
 test "a mark is where the dance file says, to within 0.002 of a coil" (
-  first: Leg,
-  others: List<Leg>,
+  first: DrawnLeg,
+  others: List<DrawnLeg>,
   ahead: Time,
   shift: (Thousandths, Thousandths),
   clock: Time,

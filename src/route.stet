@@ -92,6 +92,38 @@ pub fn Route.odometer(self, time: Int) -> Int {
   time / @lap * whole_lap + @curves[@curve_index(in_lap)].odometer_at(in_lap)
 }
 
+// The curve that a route is on at some time. The route stays on it for `remaining` milliseconds.
+pub data Leg { points: [Point; 4], duration: Time, remaining: Int }
+
+pub fn Route.leg(self, time: Int) -> Leg {
+  require time >= 0
+  claim @is_on(result, time)
+
+  in_lap = time % @lap
+  curve = @curves[@curve_index(in_lap)]
+  remaining = curve.start + curve.duration - in_lap
+  Leg { points: curve.points, duration: curve.duration, remaining }
+}
+
+// Returns the corners of a box that holds the offset between two legs that begin and end together.
+// That's a blend of the offsets between their points, but each round of Curve.at can add 1 to it.
+pub fn Leg.offsets_from(self, other: Leg) -> (Point, Point) {
+  claim @offsets_fit(other, result.0, result.1)
+
+  [a, b, c, d] = [
+    @points[0].minus(other.points[0]),
+    @points[1].minus(other.points[1]),
+    @points[2].minus(other.points[2]),
+    @points[3].minus(other.points[3]),
+  ]
+
+  rounding = Point { x: 3, y: 3 }
+  (
+    a.lowest(b).lowest(c).lowest(d).minus(rounding),
+    a.highest(b).highest(c).highest(d).plus(rounding),
+  )
+}
+
 fn Route.curve_index(self, in_lap: Int) -> Int {
   @curves.partition_point(each => each.start <= in_lap) - 1
 }

@@ -4,9 +4,13 @@ fn waypoint(time: Int, column: Int, row: Int) -> Waypoint {
 
 type Coordinate = Int where 0 <= it <= 63
 type Gap = Int where 1 <= it <= 100_000
-data Leg { column: Coordinate, row: Coordinate, gap: Gap }
+data DrawnLeg { column: Coordinate, row: Coordinate, gap: Gap }
 
-test "a route meets each waypoint on time, on every lap" (first: Leg, others: List<Leg>, laps: u8) {
+test "a route meets each waypoint on time, on every lap" (
+  first: DrawnLeg,
+  others: List<DrawnLeg>,
+  laps: u8,
+) {
   var waypoints = List<Waypoint>(), lap = 0
   for leg in [first] + others.first_items(800) {
     waypoints.push(waypoint(lap, leg.column, leg.row))
@@ -40,8 +44,8 @@ test "the same place twice is a pause" {
 }
 
 test "a route stays in its box, and never outruns its odometer" (
-  first: Leg,
-  others: List<Leg>,
+  first: DrawnLeg,
+  others: List<DrawnLeg>,
   pace: u8,
   start: Time,
 ) {

@@ -1,5 +1,6 @@
 // How near two skaters come to each other. The answers are those of looking at every millisecond,
-// but it skips the times at which the skaters can't have gone far enough to matter.
+// but it skips the times at which the skaters can't have gone far enough to matter, and the legs
+// that they skate in formation.
 part proofs/spacing
 
 import ./coils { Coil, max_side }
@@ -131,6 +132,7 @@ pub fn first_outside(
   repeat = period(a, b)
   stop = min(end, from + repeat)
   var time = from, reading = odometers(a, b, from), stride = 1
+  var next_legs = from  // Until then, they can't have got into formation.
   while time < stop {
     invariant time >= from and stride >= 1 and reading == readings(a, b, time)
     invariant every earlier in from..time { band.holds_at(a, b, earlier) }
@@ -162,9 +164,19 @@ pub fn first_outside(
       }
     }
 
-    time += stride
+    var next = time + stride
     reading += drift
     if stays_inside(apart, 2 * drift, band) { stride *= 2 }
+    if time >= next_legs {
+      outlook = Outlook.of(a, b, band, time)
+      next_legs = outlook.end
+      if outlook.is_in_formation and next_legs > next {
+        next = next_legs
+        reading = odometers(a, b, next)
+      }
+    }
+
+    time = next
   }
 
   prove every later in from..end { band.holds_at(a, b, later) } by {
@@ -172,6 +184,43 @@ pub fn first_outside(
   }
 
   none
+}
+
+// When two skaters will both have finished their present legs. They're in formation if those begin
+// and end together, and are so alike that the skaters stay in the band, however fast they go.
+data Outlook { end: Int, is_in_formation: Bool }
+
+fn Outlook.of(a: Dancer, b: Dancer, band: Band, time: Int) -> Outlook {
+  claim if result.is_in_formation {
+    every later in time..result.end { band.holds_at(a, b, later) }
+  }
+
+  (mine, theirs) = (a.leg(time), b.leg(time))
+  end = time + max(mine.remaining, theirs.remaining)
+  if mine.duration != theirs.duration or mine.remaining != theirs.remaining {
+    return Outlook { end, is_in_formation: false }
+  }
+
+  (low, high) = mine.offsets_from(theirs)
+  Point { x, y } = a.shift.minus(b.shift)
+  across = Span { low: x + low.x, high: x + high.x }
+  down = Span { low: y + low.y, high: y + high.y }
+  prove if band.holds_all(across, down) {
+    every later in time..end { band.holds_at(a, b, later) }
+  } by {
+    prove every later in time..end { band.holds_at(a, b, later) } by {
+      // Both skaters are on their legs, along both axes.
+      a.route.stays_on_leg(mine, time + a.ahead, later - time, :x)
+      a.route.stays_on_leg(mine, time + a.ahead, later - time, :y)
+      b.route.stays_on_leg(theirs, time + b.ahead, later - time, :x)
+      b.route.stays_on_leg(theirs, time + b.ahead, later - time, :y)
+      mine.keeps_offset(theirs, low, high, later - time, :x)
+      mine.keeps_offset(theirs, low, high, later - time, :y)
+      holds_each(band, across, down, offset(a, b, later, :x), offset(a, b, later, :y))
+    }
+  }
+
+  Outlook { end, is_in_formation: band.covers(across, down) }
 }
 
 // Returns a time after which the offset between two skaters only repeats.

@@ -12,7 +12,11 @@ test "skipping finds the same time as looking at every millisecond" (seed: u64) 
   }
 
   dance = dance_file.parse(text)
-  (a, b) = (dance.dancers[1], dance.dancers[2])
+  expect_same_as_looking(dance.dancers[1], dance.dancers[2], dance, edit rng)
+}
+
+fn expect_same_as_looking(a: Dancer, b: Dancer, dance: Dance, edit rng: random.Rng) {
+  length = dance.length
   distances = List.filled_by(length, time => a.mark(time).squared_distance(b.mark(time)))
   least = distances.min() else panic("a dance has a length")
   most = distances.max() else panic("a dance has a length")
@@ -114,4 +118,21 @@ test "a pair in formation takes about one look for each leg, with however little
   var work = 0
   expect not ever_tight(dance.dancers[0], dance.dancers[1], dance.pond, edit work)
   expect work <= 2 * (legs + 1)
+}
+
+test "skipping legs in formation finds the same time as looking at every millisecond" (seed: u64) {
+  var rng = random.new(seed)
+  (dance, _) = formation(rng.below(4000), rng.below(8000) - 4000, 1500, 300, edit rng)
+
+  // One time in four, they're a millisecond out of step.
+  (a, b) = (dance.dancers[0], dance.dancers[1].moved_by(rng.below(4) / 3))
+  expect_same_as_looking(a, b, dance, edit rng)
+}
+
+test "a pair that breaks formation for one leg is tight on that leg" {
+  first = "route a 40\nat 0 1 1\nat 10 9 1\nat 11 9 1\nat 20 9 9\nat 21 9 9\nat 30 1 9\n"
+  second = "route b 40\nat 0 4 1\nat 10 12 1\nat 11 12 1\nat 20 11.7 9\nat 21 11.7 9\nat 30 4 9\n"
+  var work = 0
+  found = first_tight("{first}{second}skater A red a\nskater B red b", edit work)
+  expect found is some(time) and 17_000 < time < 18_000
 }
