@@ -135,6 +135,8 @@ pub fn first_outside(
   var next_legs = from  // Until then, they can't have got into formation.
   while time < stop {
     invariant time >= from and stride >= 1 and reading == readings(a, b, time)
+
+    // No millisecond that was skipped is outside the band.
     invariant every earlier in from..time { band.holds_at(a, b, earlier) }
 
     work += 1

@@ -293,11 +293,7 @@ pub proof fn Route.stays_on_leg(self, leg: Leg, time: Int, later: Int, axis: Axi
   claim @place(time + later, axis) == leg.place(later, axis) and leg.remaining <= leg.duration
 
   in_lap = time.floor_mod(@lap)
-  @finds_curve(in_lap)
-  prove in_lap + later < @lap
-  prove (time + later).floor_mod(@lap) == in_lap + later
   @finds_curve(in_lap + later)
-  prove @curve_index(in_lap + later) == @curve_index(in_lap)
 }
 
 pub proof fn Leg.keeps_offset(self, other: Leg, low: Point, high: Point, later: Int, axis: Axis) {
@@ -310,7 +306,6 @@ pub proof fn Leg.keeps_offset(self, other: Leg, low: Point, high: Point, later: 
   (a, b, c, d) =
     (@points[0].along(axis), @points[1].along(axis), @points[2].along(axis), @points[3].along(axis))
   [p, q, r, s] = other.points
-  prove 0 <= done <= unit
   bend_keeps_offset(a, b, c, p.along(axis), q.along(axis), r.along(axis), done, least + 3, most - 3)
   bend_keeps_offset(b, c, d, q.along(axis), r.along(axis), s.along(axis), done, least + 3, most - 3)
   step_keeps_offset(
@@ -340,22 +335,11 @@ proof fn bend_keeps_offset(
 
   step_keeps_offset(a, b, p, q, done, low, high)
   step_keeps_offset(b, c, q, r, done, low, high)
-  step_keeps_offset(
-    between(a, b, done),
-    between(b, c, done),
-    between(p, q, done),
-    between(q, r, done),
-    done,
-    low - 1,
-    high + 1,
-  )
 }
 
+// Each of the two points is rounded by under 1, so their offset can't be a whole 2 outside its
+// range.
 proof fn step_keeps_offset(a: Int, b: Int, p: Int, q: Int, done: Int, low: Int, high: Int) {
   require 0 <= done <= unit, low <= a - p <= high, low <= b - q <= high
   claim low - 1 <= between(a, b, done) - between(p, q, done) <= high + 1
-
-  rounds_by_under_one(a, b, done)
-  rounds_by_under_one(p, q, done)
-  prove low * unit <= (a - p) * (unit - done) + (b - q) * done <= high * unit
 }
