@@ -1,7 +1,9 @@
 # Notes
 
 ## Open questions
-None.
+1. Does rule 14 have to hold for one skater following another along a leg of over about 20 coils, when
+   they don't reach their waypoints together? Places there are rounded by up to 0.002, so for now it can
+   fall either way. Finer places would change tables (rule 12), unless tightness had places of its own.
 
 ## Rules that must always hold
 1. No skater is tugged by a coil that wasn't meant for it.
@@ -16,8 +18,10 @@ None.
 10. A light's coil is powered exactly once in each tick, settling included, except that it's left dark
     in a tick in which it could break rule 1.
 11. Lights never change which timing is chosen.
-12. A dance without lights gives the report, table and animation that it did before there were lights.
+12. A dance without lights that was planned before there were lights gives the same report, table and
+    animation, unless the allowance for rounding, below, changes its timing.
 13. The report names just the lights that the table never powers.
+14. A pair that's written exactly `reach` + 1.25 apart isn't tight, and one that's 0.001 closer is.
 
 ## Other rules
 - A skater's own coil may not reach its neighbor, since that tugs the wrong figure too.

@@ -212,6 +212,10 @@ All of this is about the simulated pond, and none has been tried on hardware.
 - That the search finds the best timing, names the right leader if there's none, and only gives up
   when it may. Its answers on random villages are compared with trying every timing in order.
 - The lines that `check` prints, which are compared with looking at every pair at every millisecond.
+- That a pair written exactly `reach` + 1.25 apart isn't tight and one 0.001 closer is, and the tenths
+  that are printed for them, on random pairs. The proofs take the program's rounded places as given, and
+  count a pair as tight if those are over 0.0005 too close.
+- That a formation is checked quickly, by counting the looks at random pairs and timing the largest.
 - That writing in the times from the "moved" lines gives the same table and animation.
 - The formula for a tug, how well steering chooses, the routes, reading a dance, the report, the reason
   that a refusal gives, and how files are written.
