@@ -1,20 +1,67 @@
-// These tests run the real main on a simulated machine.
+// These tests run the real main on a simulated machine. After the helpers and the dances that they
+// share, they go by subject: building, files, listing, spacing, timing and lights.
 import server/scenarios {
   CommandResult, check_all_or_nothing, read_file, read_file_bytes, run_command, write_file,
 }
 import ./coils { Pulse }
 import ./gif_reader
 
-const still = "pond 4 3 supply 2\nroute spot 1\nat 0 2 1\nskater Ada red spot\n"
-const moving = "pond 4 3 supply 2\nroute line 2\nat 0 1 1\nat 1 2 1\nskater Ada red line\n"
-
 fn with_tool(scene: fn()) {
   scenarios.run(main, autostart: false, files: [("still", still), ("moving", moving)], scene)
+}
+
+fn expect_command(command: Str, dance: Str, expected: CommandResult) {
+  with_tool(() => {
+    write_file("d.pond", dance)
+    expect run_command("{command} d.pond") == expected
+  })
+}
+
+fn printed(lines: [Str], exit_code: Int = 0) -> CommandResult {
+  CommandResult { exit_code, stdout: "{lines.join("\n")}\n" }
 }
 
 fn refusal(exit_code: Int, message: Str) -> CommandResult {
   CommandResult { exit_code, stderr: "pond: {message}\n" }
 }
+
+const still = "pond 4 3 supply 2\nroute spot 1\nat 0 2 1\nskater Ada red spot\n"
+const moving = "pond 4 3 supply 2\nroute line 2\nat 0 1 1\nat 1 2 1\nskater Ada red line\n"
+
+const crossing = """
+  pond 24 18 supply 4
+  route across 12
+    at 0  2.2  8.3
+    at 3 11.3  6.2
+    at 6 20.8  8.3
+    at 9 11.3 10.2
+  route down 12
+    at 0 11.8  1.3
+    at 3 14.2  8.2
+    at 6 11.8 15.7
+    at 9  9.3  8.2
+
+  """
+
+const ring = """
+  route ring 8
+    at 0  3.2  7.3
+    at 1  4.4  4.5
+    at 2  7.2  3.3
+    at 3 10    4.5
+    at 4 11.2  7.3
+    at 5 10   10.1
+    at 6  7.2 11.3
+    at 7  4.4 10.1
+  """
+
+// Ada stands on column 2, row 2.
+fn standing(hardware: Str, seconds: Str, lights: [Str]) -> Text {
+  "pond 12 8 {hardware}\nroute spot {seconds}\n  at 0 2 2\nskater Ada red spot\n"
+    + lights.map(coil => "light {coil}\n").join("")
+}
+
+// ---- Building ----
 
 test "build reports the timing, and where to stand each figure" with scenarios {
   report = """
@@ -43,23 +90,6 @@ test "build writes the animation" with scenarios {
   })
 }
 
-test "list prints each pulse" with scenarios {
-  var builder = pulse_table.Builder.new(dance_file.parse(still).pond)
-  builder.add_tick([])
-  builder.add_tick([Pulse { rows: 0b100, columns: 0b1010 }, Pulse { rows: 0b11, columns: 0b1 }])
-  bytes = builder.finish()
-  listing = """
-    columns 4 rows 3 slots 4 ticks 2
-    tick 1 slot 0 columns 1,3 rows 2
-    tick 1 slot 1 columns 0 rows 0,1
-
-    """
-  with_tool(() => {
-    write_file("t", bytes)
-    expect run_command("list t") == CommandResult { stdout: listing }
-  })
-}
-
 test "a refused dance says why, and writes nothing" with scenarios {
   with_tool(() => {
     write_file("typo", "{still}skater Ben red stop")
@@ -71,6 +101,8 @@ test "a refused dance says why, and writes nothing" with scenarios {
   })
 }
 
+// ---- Files ----
+
 test "files that are missing, wrong or in the way" with scenarios {
   with_tool(() => {
     expect run_command("build x") == refusal(2, "\"x\": no such file or folder")
@@ -81,6 +113,15 @@ test "files that are missing, wrong or in the way" with scenarios {
     expect run_command("build still -t out -a ./out") == refusal(2, "./out would replace out")
     expect run_command("build still -a no/a").exit_code == 3
     expect read_file("still") == still
+  })
+}
+
+test "check fails as build does for a mistake or a missing file" with scenarios {
+  with_tool(() => {
+    write_file("typo", "{still}skater Ben red stop")
+    expect run_command("check typo") == refusal(1, "typo:5: there's no route called stop")
+    expect run_command("check x") == refusal(2, "\"x\": no such file or folder")
+    expect run_command("check still --table t").exit_code == 2
   })
 }
 
@@ -110,30 +151,29 @@ test "whichever files are named, a refused build changes none that was there" wi
   })
 }
 
-const crossing = """
-  pond 24 18 supply 4
-  route across 12
-    at 0  2.2  8.3
-    at 3 11.3  6.2
-    at 6 20.8  8.3
-    at 9 11.3 10.2
-  route down 12
-    at 0 11.8  1.3
-    at 3 14.2  8.2
-    at 6 11.8 15.7
-    at 9  9.3  8.2
+// ---- Listing ----
 
-  """
+test "list prints each pulse" with scenarios {
+  var builder = pulse_table.Builder.new(dance_file.parse(still).pond)
+  builder.add_tick([])
+  builder.add_tick([Pulse { rows: 0b100, columns: 0b1010 }, Pulse { rows: 0b11, columns: 0b1 }])
+  bytes = builder.finish()
+  listing = """
+    columns 4 rows 3 slots 4 ticks 2
+    tick 1 slot 0 columns 1,3 rows 2
+    tick 1 slot 1 columns 0 rows 0,1
 
-fn expect_command(command: Str, dance: Str, expected: CommandResult) {
+    """
   with_tool(() => {
-    write_file("d.pond", dance)
-    expect run_command("{command} d.pond") == expected
+    write_file("t", bytes)
+    expect run_command("list t") == CommandResult { stdout: listing }
   })
 }
 
-fn printed(lines: [Str], exit_code: Int = 0) -> CommandResult {
-  CommandResult { exit_code, stdout: "{lines.join("\n")}\n" }
+// ---- Spacing ----
+
+test "check says when everyone has room" with scenarios {
+  expect_command("check", moving, printed(["everyone has room"]))
 }
 
 test "check shows where a dance is tight, and still exits with 0" with scenarios {
@@ -144,18 +184,68 @@ test "check shows where a dance is tight, and still exits with 0" with scenarios
   ]))
 }
 
-test "check says when everyone has room" with scenarios {
-  expect_command("check", moving, printed(["everyone has room"]))
+fn shifted_pair(shift: Str) -> Text {
+  "pond 12 8 supply 2\nroute spot 1\n  at 0 5 2\n"
+    + "skater Ada red spot shift -1.3 0\nskater Ben blue spot shift {shift} 0 leeway 1\n"
 }
 
-test "check fails as build does for a mistake or a missing file" with scenarios {
-  with_tool(() => {
-    write_file("typo", "{still}skater Ben red stop")
-    expect run_command("check typo") == refusal(1, "typo:5: there's no route called stop")
-    expect run_command("check x") == refusal(2, "\"x\": no such file or folder")
-    expect run_command("check still --table t").exit_code == 2
-  })
+test "skaters who are shifted exactly far enough apart have room" with scenarios {
+  expect_command("check", shifted_pair("1.45"), printed(["everyone has room"]))
 }
+
+test "skaters who are shifted exactly far enough apart are planned" with scenarios {
+  expect_command(
+    "build",
+    shifted_pair("1.45"),
+    printed([
+      "1.00 s of dance plays in 1.04 s, and settles in 0.54 s",
+      "21 pulses in 79 ticks",
+      "at most 2 of the supply's 2 coils powered at once",
+      "Ada starts on column 4, row 2",
+      "Ben starts on column 6, row 2",
+    ]),
+  )
+}
+
+test "skaters who are 0.001 closer than that are tight" with scenarios {
+  lines = [
+    "no timing has room for Ben",
+    "Ada and Ben are tight from 0.00 s to 0.99 s, down to 2.7 apart, near column 4, row 2",
+  ]
+
+  expect_command("check", shifted_pair("1.449"), printed(lines, exit_code: 1))
+}
+
+test "a couple on two rings that are exactly far enough apart has room" with scenarios {
+  dance = """
+    pond 18 18 supply 4
+    {ring}
+    route beside 8
+      at 0  5.4  8.95
+      at 1  6.6  6.15
+      at 2  9.4  4.95
+      at 3 12.2  6.15
+      at 4 13.4  8.95
+      at 5 12.2 11.75
+      at 6  9.4 12.95
+      at 7  6.6 11.75
+    skater Ada red ring
+    skater Ben blue beside leeway 1
+    """
+  expect_command("check", dance, printed(["everyone has room"]))
+}
+
+test "a pair that's written 2.3 apart is down to 2.3 apart" with scenarios {
+  expect_command(
+    "check",
+    "{standing("supply 2", "1", [])}skater Ben blue spot shift 2.3 0\n",
+    printed([
+      "Ada and Ben are tight from 0.00 s to 0.99 s, down to 2.3 apart, near column 2, row 2",
+    ]),
+  )
+}
+
+// ---- Timing ----
 
 test "build moves a skater to make room, and says so" with scenarios {
   dance = "{crossing}skater Ada red across\nskater Ben blue down ahead 6.65 leeway 3\n"
@@ -206,18 +296,6 @@ test "a timed dance gives the same files as one with the times written in" with 
   })
 }
 
-const ring = """
-  route ring 8
-    at 0  3.2  7.3
-    at 1  4.4  4.5
-    at 2  7.2  3.3
-    at 3 10    4.5
-    at 4 11.2  7.3
-    at 5 10   10.1
-    at 6  7.2 11.3
-    at 7  4.4 10.1
-  """
-
 test "an earlier party makes way for a later one" with scenarios {
   dance = """
     pond 16 16 supply 4
@@ -249,6 +327,21 @@ test "a party moves so that its own members don't start tight" with scenarios {
     "Ben is moved by +0.1 s, to ahead 0.100",
     "Ada starts on column 4, row 7",
     "Ben starts on column 5, row 9",
+  ]))
+}
+
+test "check shows where partners are tight after they've moved" with scenarios {
+  dance = """
+    pond 16 16 supply 4
+    {ring}
+    skater Ada red ring
+    skater Ben blue ring ahead 0.5 leeway 1
+    skater Cleo blue ring ahead 1.25 with Ben
+    """
+  expect_command("check", dance, printed([
+    "Ben is moved by +0.5 s, to ahead 1.000",
+    "Cleo is moved by +0.5 s, to ahead 1.750",
+    "Ben and Cleo are tight from 0.00 s to 7.99 s, down to 2.2 apart, near column 10, row 10",
   ]))
 }
 
@@ -290,26 +383,7 @@ test "joining a skater who has no leeway is a mistake" with scenarios {
   expect_command(each("check", "build"), dance, refusal(1, message))
 }
 
-test "check shows where partners are tight after they've moved" with scenarios {
-  dance = """
-    pond 16 16 supply 4
-    {ring}
-    skater Ada red ring
-    skater Ben blue ring ahead 0.5 leeway 1
-    skater Cleo blue ring ahead 1.25 with Ben
-    """
-  expect_command("check", dance, printed([
-    "Ben is moved by +0.5 s, to ahead 1.000",
-    "Cleo is moved by +0.5 s, to ahead 1.750",
-    "Ben and Cleo are tight from 0.00 s to 7.99 s, down to 2.2 apart, near column 10, row 10",
-  ]))
-}
-
-// Ada stands on column 2, row 2.
-fn standing(hardware: Str, seconds: Str, lights: [Str]) -> Text {
-  "pond 12 8 {hardware}\nroute spot {seconds}\n  at 0 2 2\nskater Ada red spot\n"
-    + lights.map(coil => "light {coil}\n").join("")
-}
+// ---- Lights ----
 
 test "a light off the pond, or on another light, is a mistake" with scenarios {
   command = each("build", "check")
@@ -403,67 +477,6 @@ test "a light stays on while the skaters settle" with scenarios {
   ]))
 }
 
-fn shifted_pair(shift: Str) -> Text {
-  "pond 12 8 supply 2\nroute spot 1\n  at 0 5 2\n"
-    + "skater Ada red spot shift -1.3 0\nskater Ben blue spot shift {shift} 0 leeway 1\n"
-}
-
-test "skaters who are shifted exactly far enough apart have room" with scenarios {
-  expect_command("check", shifted_pair("1.45"), printed(["everyone has room"]))
-}
-
-test "skaters who are shifted exactly far enough apart are planned" with scenarios {
-  expect_command(
-    "build",
-    shifted_pair("1.45"),
-    printed([
-      "1.00 s of dance plays in 1.04 s, and settles in 0.54 s",
-      "21 pulses in 79 ticks",
-      "at most 2 of the supply's 2 coils powered at once",
-      "Ada starts on column 4, row 2",
-      "Ben starts on column 6, row 2",
-    ]),
-  )
-}
-
-test "skaters who are 0.001 closer than that are tight" with scenarios {
-  lines = [
-    "no timing has room for Ben",
-    "Ada and Ben are tight from 0.00 s to 0.99 s, down to 2.7 apart, near column 4, row 2",
-  ]
-
-  expect_command("check", shifted_pair("1.449"), printed(lines, exit_code: 1))
-}
-
-test "a couple on two rings that are exactly far enough apart has room" with scenarios {
-  dance = """
-    pond 18 18 supply 4
-    {ring}
-    route beside 8
-      at 0  5.4  8.95
-      at 1  6.6  6.15
-      at 2  9.4  4.95
-      at 3 12.2  6.15
-      at 4 13.4  8.95
-      at 5 12.2 11.75
-      at 6  9.4 12.95
-      at 7  6.6 11.75
-    skater Ada red ring
-    skater Ben blue beside leeway 1
-    """
-  expect_command("check", dance, printed(["everyone has room"]))
-}
-
-test "a pair that's written 2.3 apart is down to 2.3 apart" with scenarios {
-  expect_command(
-    "check",
-    "{standing("supply 2", "1", [])}skater Ben blue spot shift 2.3 0\n",
-    printed([
-      "Ada and Ben are tight from 0.00 s to 0.99 s, down to 2.3 apart, near column 2, row 2",
-    ]),
-  )
-}
-
 test "build ends its report with the lights that never glow, by row and then column"
     with scenarios {
   expect_command(
@@ -480,10 +493,6 @@ test "build ends its report with the lights that never glow, by row and then col
       "the light on column 3, row 3 never glows",
     ]),
   )
-}
-
-test "check doesn't look for lights that never glow" with scenarios {
-  expect_command("check", standing("supply 2", "1", ["3 3"]), printed(["everyone has room"]))
 }
 
 test "a light that's only dark for a while isn't reported" with scenarios {
@@ -503,4 +512,8 @@ test "a light that's only dark for a while isn't reported" with scenarios {
     "at most 1 of the supply's 1 coils powered at once",
     "Ada starts on column 3, row 6",
   ]))
+}
+
+test "check doesn't look for lights that never glow" with scenarios {
+  expect_command("check", standing("supply 2", "1", ["3 3"]), printed(["everyone has room"]))
 }
