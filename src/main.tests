@@ -17,6 +17,15 @@ fn expect_command(command: Str, dance: Str, expected: CommandResult) {
   })
 }
 
+// Build has to give this reason, and write no table.
+fn expect_refused(dance: Str, reason: Str) {
+  with_tool(() => {
+    write_file("d.pond", dance)
+    expect run_command("build d.pond --table d.pulses") == refusal(1, "d.pond: {reason}")
+    expect read_file_bytes("d.pulses") is none
+  })
+}
+
 fn printed(lines: [Str], exit_code: Int = 0) -> CommandResult {
   CommandResult { exit_code, stdout: "{lines.join("\n")}\n" }
 }
@@ -101,6 +110,59 @@ test "a refused dance says why, and writes nothing" with scenarios {
   })
 }
 
+test "skaters who meet head on are refused for being too close" with scenarios {
+  dance = """
+    pond 20 9 supply 4
+    route line 20
+      at 0 2 4
+      at 10 16 4
+    skater Ada red line
+    skater Ben blue line ahead 10
+    """
+  expect_refused(dance, "at 4.67 s, Ada is too close to Ben for any coil to pull just one of them")
+}
+
+test "build refuses a wide curve off the pond, which check doesn't look for" with scenarios {
+  dance = """
+    pond 20 9 supply 4
+    route edge 8
+      at 0 2 0
+      at 2 10 0
+      at 4 10 8
+      at 6 2 8
+    skater Ada red edge
+    """
+  with_tool(() => {
+    write_file("d.pond", dance)
+    expect run_command("check d.pond") == printed(["everyone has room"])
+    expect run_command("build d.pond --table d.pulses")
+      == refusal(1, "d.pond: at 0.16 s, Ada's route curves off the pond")
+    expect read_file_bytes("d.pulses") is none
+  })
+}
+
+test "build plans a curve that goes just under 0.2 off the pond" with scenarios {
+  dance = """
+    pond 10 6 supply 1 reach 1.25 slots 1
+    route r 1.2
+      at 0    0     0.325
+      at 0.24 0     0.325
+      at 0.48 2.972 0.287
+      at 0.72 0.009 0.536
+      at 0.96 0     0.496
+    skater Ada red r shift 0.015 -0.003
+    skater Ben blue r shift 1.299 2.144
+    """
+  expect_command("build", dance, printed([
+    "1.20 s of dance plays in 3.98 s, and settles in 0.80 s",
+    "199 pulses in 149 ticks",
+    "at most 1 of the supply's 1 coils powered at once",
+    "slowed to 26% from 0.00 s to 1.00 s",
+    "Ada starts on column 0, row 0",
+    "Ben starts on column 1, row 2",
+  ]))
+}
+
 // ---- Files ----
 
 test "files that are missing, wrong or in the way" with scenarios {
@@ -116,6 +178,17 @@ test "files that are missing, wrong or in the way" with scenarios {
   })
 }
 
+test "a dance file is neither listed as a table nor replaced by one" with scenarios {
+  dance = standing("supply 2", "1", [])
+  with_tool(() => {
+    write_file("d.pond", dance)
+    expect run_command("list d.pond") == refusal(1, "d.pond: it isn't a pulse table")
+    expect run_command("build d.pond --table ./d.pond")
+      == refusal(2, "./d.pond would replace d.pond")
+    expect read_file("d.pond") == dance
+  })
+}
+
 test "check fails as build does for a mistake or a missing file" with scenarios {
   with_tool(() => {
     write_file("typo", "{still}skater Ben red stop")
@@ -127,6 +200,14 @@ test "check fails as build does for a mistake or a missing file" with scenarios 
 
 test "whatever fails, the table is whole or isn't there" with scenarios {
   with_tool(() => check_all_or_nothing("build moving -t t", reads: ["list t"]))
+}
+
+test "a build that can't write its animation has already replaced the table" with scenarios {
+  with_tool(() => {
+    write_file("t", "last week's table")
+    expect run_command("build moving -t t -a no/a").exit_code == 3
+    expect read_file_bytes("t") == Show.plan(dance_file.parse(moving)).table_bytes
+  })
 }
 
 test "naming one file for both outputs leaves it as it was" with scenarios {
@@ -181,6 +262,23 @@ test "check shows where a dance is tight, and still exits with 0" with scenarios
   expect_command("check", dance, printed([
     "Ada and Ben are tight from 2.08 s to 3.31 s, down to 1.3 apart, near column 10, row 6",
     "Ada and Ben are tight from 8.00 s to 9.01 s, down to 1.8 apart, near column 13, row 10",
+  ]))
+}
+
+test "check gives two lines for a stretch across the dance's end" with scenarios {
+  dance = """
+    pond 14 6 supply 2
+    route line 4
+      at 0 1.2 1
+      at 2 11.2 1
+    route spot 1
+      at 0 1.2 3.25
+    skater Ada red line
+    skater Ben blue spot
+    """
+  expect_command("check", dance, printed([
+    "Ada and Ben are tight from 0.00 s to 0.50 s, down to 2.2 apart, near column 2, row 1",
+    "Ada and Ben are tight from 3.49 s to 3.99 s, down to 2.2 apart, near column 2, row 1",
   ]))
 }
 
@@ -370,11 +468,7 @@ test "when no timing has room, check goes on with everyone as written" with scen
 }
 
 test "when no timing has room, build refuses and writes nothing" with scenarios {
-  with_tool(() => {
-    write_file("d.pond", hopeless)
-    expect run_command("build d.pond -t t") == refusal(1, "d.pond: no timing has room for Cleo")
-    expect read_file_bytes("t") is none
-  })
+  expect_refused(hopeless, "no timing has room for Cleo")
 }
 
 test "joining a skater who has no leeway is a mistake" with scenarios {
@@ -474,6 +568,28 @@ test "a light stays on while the skaters settle" with scenarios {
     "903 pulses in 625 ticks",
     "at most 1 of the supply's 1 coils powered at once",
     "Ada starts on column 3, row 6",
+  ]))
+}
+
+test "lights can make settling take over ten seconds" with scenarios {
+  dance = """
+    pond 9 8 supply 1 reach 4 slots 1
+    route a 1
+      at 0 1.7 3.9
+    route b 1
+      at 0 7.4 4.8
+    skater Ada red a
+    skater Ben blue b
+    light 0 0
+    light 4 0
+    """
+  expect_command("build", dance, printed([
+    "1.00 s of dance plays in 2.20 s, and settles in 10.82 s",
+    "651 pulses in 212 ticks",
+    "at most 1 of the supply's 1 coils powered at once",
+    "slowed to 45% from 0.00 s to 1.00 s",
+    "Ada starts on column 2, row 4",
+    "Ben starts on column 7, row 5",
   ]))
 }
 
