@@ -1,7 +1,7 @@
 import random
-import ./dance_file
 import ./gif_reader { Movie }
 import ./plain_dance { Place }
+import ./planning { show_of }
 import ./referee { Slot }
 
 fn movie_of(planned: Show) -> Movie {
@@ -33,7 +33,7 @@ test "each frame shows the skaters where the pulses have taken them, in real tim
     skater Ada green line
     skater Ben blue line shift 0 4
     """
-  planned = Show.plan(dance_file.parse(text))
+  planned = show_of(text)
   movie = movie_of(planned)
 
   var rink = Scene.new(planned).ice, by_slot = List<List<Point>>()
@@ -58,7 +58,7 @@ test "each frame shows the skaters where the pulses have taken them, in real tim
 
 test "the shortest dance has a frame" {
   text = "pond 2 2 supply 1\nroute spot 0.001\nat 0 0 0\nskater Ada red spot"
-  expect movie_of(Show.plan(dance_file.parse(text))).frames.size == 1
+  expect movie_of(show_of(text)).frames.size == 1
 }
 
 test "every coat is drawn in the color of its name" (coat: Coat) {
@@ -118,7 +118,7 @@ fn trio_with(slots: Int) -> Text { trio.replace("slots 1", "slots {slots}") }
 
 test "each frame lights just the coils that the table powers, by what they do" {
   text = trio_with(each(1, 3))
-  planned = Show.plan(dance_file.parse(text))
+  planned = show_of(text)
   (movie, exposures) = (movie_of(planned), exposures_of(text, planned))
   expect movie.delays_ms == exposures.map(_ => 40)
 
@@ -165,7 +165,7 @@ fn slots_before(frame: Int, replay: [(Slot, Int)], slots: Int) -> List<Slot> {
 
 test "a light glows in just the frames in which the table powers its coil" {
   text = trio_with_lights(each(1, 3))
-  planned = Show.plan(dance_file.parse(text))
+  planned = show_of(text)
   movie = movie_of(planned)
   replay = referee.slots_of(text, planned)
   var seen = Set<(Color, Color)>()
@@ -198,8 +198,8 @@ test "a light glows in just the frames in which the table powers its coil" {
 test "a glow is under the skaters and their tracks" {
   // No tick runs long or puts off a tug, so the lights make no difference to how Ada skates.
   text = "pond 9 4 supply 4\nroute line 3\nat 0 1 2\nat 1.5 7 2\nskater Ada green line\n"
-  plain = movie_of(Show.plan(dance_file.parse(text)))
-  lit = movie_of(Show.plan(dance_file.parse("{text}light 4 2")))
+  plain = movie_of(show_of(text))
+  lit = movie_of(show_of("{text}light 4 2"))
   (x, y) = pixel_at(Place { x: 4.0, y: 2.0 })
   var covering = Set<Color>()
   expect lit.frames.size == plain.frames.size
@@ -219,7 +219,7 @@ test "a glow is under the skaters and their tracks" {
 
 test "each frame lights the lamps of just the drivers that were on" {
   text = trio_with(each(1, 3))
-  planned = Show.plan(dance_file.parse(text))
+  planned = show_of(text)
   movie = movie_of(planned)
   for frame, exposure in exposures_of(text, planned) {
     powered = exposure.slots.flat_map(slot => slot.powered)
@@ -239,7 +239,7 @@ test "each frame lights the lamps of just the drivers that were on" {
 
 test "skaters and their tracks are where the referee has them, with no seam in the loop" {
   text = trio_with(each(1, 3))
-  planned = Show.plan(dance_file.parse(text))
+  planned = show_of(text)
   (movie, exposures) = (movie_of(planned), exposures_of(text, planned))
   var first_tracks = 0
   for frame, exposure in exposures {
@@ -269,7 +269,7 @@ test "the timeline follows the dance's clock, and is orange where it's slowed" {
     skater Ada green line
     skater Ben blue line shift 0 4
     """
-  planned = Show.plan(dance_file.parse(text))
+  planned = show_of(text)
   expect planned.slow_passages().map(passage => (passage.start, passage.end)) == [(1000, 3000)]
 
   movie = movie_of(planned)
@@ -292,13 +292,13 @@ test "the timeline follows the dance's clock, and is orange where it's slowed" {
 
 test "the film loops forever" {
   var file = List<u8>()
-  film(Show.plan(dance_file.parse(trio)), bytes => file.extend(bytes))
+  film(show_of(trio), bytes => file.extend(bytes))
   expect file.contains(concat(["NETSCAPE2.0", [3, 1, 0, 0, 0]]))
 }
 
 test "a skater faces the way that it's going" {
   text = "pond 6 3 supply 1\nroute line 4\nat 0 1 1\nat 2 4 1\nskater Ada green line"
-  movie = movie_of(Show.plan(dance_file.parse(text)))
+  movie = movie_of(show_of(text))
 
   // Its eye is toward the front of its head, which is 21 pixels above the skates.
   (frame, heading) = each((25, 1), (75, -1))
@@ -326,7 +326,7 @@ test "a light that's powered in every tick glows in the first frame too" {
     skater Ben blue spot shift 4.9 0
     light 11 7
     """
-  movie = movie_of(Show.plan(dance_file.parse(text)))
+  movie = movie_of(show_of(text))
   expect movie.frames.size == 38 and dark_frames(movie, 11, 7) == []
 }
 
@@ -340,7 +340,7 @@ test "a light is only dark in a frame if the 40 ms up to it pass without its pul
   columns = List.filled_by(1 + rng.below(5), i => 2 * i)
   for column in columns { text.add("light {column} 5\n") }
 
-  planned = Show.plan(dance_file.parse(text))
+  planned = show_of(text)
   (movie, replay) = (movie_of(planned), referee.slots_of(text, planned))
   for column in columns {
     unpowered = List.filled_by(movie.frames.size, frame => frame).filter(frame => {

@@ -1,14 +1,10 @@
 import ./dance_file
+import ./planning { expect_skated, trouble_of }
 
 fn ticks_of(text: Str) -> List<Tick> {
   var ticks = List<Tick>()
   perform(dance_file.parse(text), tick => ticks.push(tick))
   ticks
-}
-
-fn complaint(text: Str) -> Text {
-  _ = ticks_of(text) catch Trouble(trouble) { return trouble.message() }
-  "none"
 }
 
 const ring = "route ring 8\nat 0 2 4\nat 2 4 2\nat 4 6 4\nat 6 4 6\n"
@@ -31,26 +27,27 @@ test "a route that's too fast slows the clock" {
 
 test "a dance that can't be skated is refused, with the reason" {
   pond = "pond 20 9 supply 4\n"
-  expect complaint("{pond}{ring}skater Ada red ring\nskater Ben red ring")
+  expect trouble_of("{pond}{ring}skater Ada red ring\nskater Ben red ring")?.message()
     == "at 0.02 s, Ada and Ben would bump into each other"
 
   meeting = "route line 20\nat 0 2 4\nat 10 16 4\nskater Ada red line\nskater Ben red line ahead 10"
-  expect complaint("{pond}{meeting}")
+  expect trouble_of("{pond}{meeting}")?.message()
     == "at 4.67 s, Ada is too close to Ben for any coil to pull just one of them"
 
   edge = "route edge 8\nat 0 2 0\nat 2 10 0\nat 4 10 8\nat 6 2 8\nskater Ada red edge"
-  expect complaint("{pond}{edge}") == "at 0.16 s, Ada's route curves off the pond"
+  expect trouble_of("{pond}{edge}")?.message() == "at 0.16 s, Ada's route curves off the pond"
 
   jump = "route jump 4\nat 0 1 1\nat 1 1 1\nat 1.001 18 1\nat 2 18 1\nskater Ada red jump"
-  expect complaint("{pond}{jump}") == "at 1.00 s, Ada's route moves too abruptly to follow"
+  expect trouble_of("{pond}{jump}")?.message()
+    == "at 1.00 s, Ada's route moves too abruptly to follow"
 }
 
 test "figures are a coil wide, and need a little more to be tugged in" {
   still =
     "pond 4 4 supply 1\nroute spot 1\nat 0 1 1\nskater Ada red spot\nskater Ben red spot shift"
-  expect complaint("{still} {each("1 0", "0 1", "1 1", "-1 1")}")
+  expect trouble_of("{still} {each("1 0", "0 1", "1 1", "-1 1")}")?.message()
     == "at 0.02 s, Ada and Ben would bump into each other"
-  expect complaint("{still} {each("2 0", "0 2")}") == "none"
+  expect_skated("{still} {each("2 0", "0 2")}")
 }
 
 test "a skater that's over 0.75 from its mark stops the dance at once" {
@@ -126,12 +123,13 @@ test "a skater visits a waypoint that it would leave again within a tick" {
 test "a skater that's blocked at the pond's edge is told who's in the way" {
   // Its route is never over 0.07 off the pond.
   edge = "route edge 40\nat 0 2 0\nat 10 16 0\nat 20 16 0.5\nat 30 2 0.5\nroute spot 40\nat 0 9 0.6"
-  expect complaint("pond 20 9 supply 4\n{edge}\nskater Ada red edge\nskater Ben red spot")
+  text = "pond 20 9 supply 4\n{edge}\nskater Ada red edge\nskater Ben red spot"
+  expect trouble_of(text)?.message()
     == "at 4.02 s, Ada is too close to Ben for any coil to pull just one of them"
 }
 
 test "a leap isn't blamed on a neighbor who has left enough room" {
   jump = "route jump 4\nat 0 1 1\nat 1 1 1\nat 1.001 18 1\nat 2 18 1\nroute spot 4\nat 0 1 4.5"
-  expect complaint("pond 20 9 supply 4\n{jump}\nskater Ada red jump\nskater Ben red spot")
-    == "at 1.00 s, Ada's route moves too abruptly to follow"
+  text = "pond 20 9 supply 4\n{jump}\nskater Ada red jump\nskater Ben red spot"
+  expect trouble_of(text)?.message() == "at 1.00 s, Ada's route moves too abruptly to follow"
 }

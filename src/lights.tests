@@ -2,8 +2,8 @@ import random
 import ./conductor
 import ./dance_file
 import ./plain_dance { Place, PlainDance }
+import ./planning { expect_skated, show_of }
 import ./referee
-import ./show { Show }
 
 // Returns how often the coil is powered in each tick.
 fn times_powered(text: Str, column: Int, row: Int) -> List<Int> {
@@ -49,19 +49,16 @@ test "a light isn't powered again as the crossing of two others" {
 
 test "a light shares a pulse with a skater's coil" {
   text = "pond 12 8 supply 4\nroute line 4\nat 0 1 1\nat 2 5 1\nskater Ada red line\nlight 11 7"
-  planned = Show.plan(dance_file.parse(text))
+  planned = show_of(text)
   expect planned.pulse_count == planned.clocks.size and planned.most_coils == 4
 }
 
 test "the referee notices a light that's missed, and a coil that tugs for no reason" {
-  expect referee.broken_rule("{lane}light 11 0", Show.plan(dance_file.parse(lane)))
-    == "a light was left dark"
+  expect referee.broken_rule("{lane}light 11 0", show_of(lane)) == "a light was left dark"
 
   still = "pond 9 3 supply 1\nroute spot 1\nat 0 1 1\nskater Ada red spot\nlight 3 1"
-  expect referee.broken_rule(
-    still.replace("supply 1", "supply 1 reach 2.5"),
-    Show.plan(dance_file.parse(still)),
-  ) == "a skater was tugged while it was on course"
+  expect referee.broken_rule(still.replace("supply 1", "supply 1 reach 2.5"), show_of(still))
+    == "a skater was tugged while it was on course"
 }
 
 type ReachThousandths = Int where 1250 <= it <= 4000
@@ -94,8 +91,7 @@ test "a dance with room keeps every rule, wherever its lights are" (
   seed: u64,
   reach: ReachThousandths,
 ) {
-  text = random_dance(seed, reach)
-  expect referee.broken_rule(text, Show.plan(dance_file.parse(text))) is none
+  expect_skated(random_dance(seed, reach))
 }
 
 test "a light that's reach + 1.25 from every route is never dark" (
@@ -146,7 +142,7 @@ test "lights don't keep a skater from settling" {
     skater Cleo green c
     """
   text = each(pair, trio + List.filled_by(19, column => "\nlight {column} 0").join(""))
-  expect referee.broken_rule(text, Show.plan(dance_file.parse(text))) is none
+  expect_skated(text)
 }
 
 // Skaters stand well apart, below a row of lights that puts their tugs off by up to six ticks'
@@ -167,10 +163,7 @@ fn dance_with_late_tugs(edit rng: random.Rng) -> Text {
 
 test "skaters with room settle at home, however late the lights make their tugs" (seed: u64) {
   var rng = random.new(seed)
-  for _ in 0..20 {
-    text = dance_with_late_tugs(edit rng)
-    expect referee.broken_rule(text, Show.plan(dance_file.parse(text))) is none
-  }
+  for _ in 0..20 { expect_skated(dance_with_late_tugs(edit rng)) }
 }
 
 test "the report ends with just the lights that the table never powers" (
@@ -178,7 +171,7 @@ test "the report ends with just the lights that the table never powers" (
   reach: ReachThousandths,
 ) {
   text = random_dance(seed, reach)
-  planned = Show.plan(dance_file.parse(text))
+  planned = show_of(text)
   powered = Set.of(referee.slots_of(text, planned).flat_map(((slot, _)) => slot.powered))
   expected = PlainDance.of(text).lights
     .filter(light => not powered.has(light))
@@ -195,5 +188,5 @@ test "a light that only glows to pull a skater home isn't reported" {
   // Ada is never out of its reach.
   text = "pond 6 3 supply 1\nroute r 1\nat 0 1 1\nat 0.5 1.3 1\nskater Ada red r\nlight 1 1"
   expect times_powered(text, 1, 1).has(1)
-  expect Show.plan(dance_file.parse(text)).report().last() == "Ada starts on column 1, row 1"
+  expect show_of(text).report().last() == "Ada starts on column 1, row 1"
 }

@@ -5,6 +5,7 @@ import server/scenarios {
 }
 import ./coils { Pulse }
 import ./gif_reader
+import ./planning { show_of }
 
 fn with_tool(scene: fn()) {
   scenarios.run(main, autostart: false, files: [("still", still), ("moving", moving)], scene)
@@ -88,7 +89,7 @@ test "build reports the timing, and where to stand each figure" with scenarios {
 test "build writes the table that was planned" with scenarios {
   with_tool(() => {
     expect run_command("build moving --table t").exit_code == 0
-    expect read_file_bytes("t") == Show.plan(dance_file.parse(moving)).table_bytes
+    expect read_file_bytes("t") == show_of(moving).table_bytes
   })
 }
 
@@ -206,7 +207,7 @@ test "a build that can't write its animation has already replaced the table" wit
   with_tool(() => {
     write_file("t", "last week's table")
     expect run_command("build moving -t t -a no/a").exit_code == 3
-    expect read_file_bytes("t") == Show.plan(dance_file.parse(moving)).table_bytes
+    expect read_file_bytes("t") == show_of(moving).table_bytes
   })
 }
 

@@ -1,16 +1,12 @@
 // Draws dances that have just one fault each, and come close to the other two, to see that a
 // refusal gives the right reason. Lengths here are in thousandths of a coil.
 import random
-import ./conductor { Cause }
-import ./dance_file
+import ./planning { trouble_of }
 
 type Reach = Int where 1250 <= it <= 4000
 
-fn cause_of(reach: Int, routes: Str) -> Cause? {
-  text = "pond 30 12 supply 2 reach {reach}e-3\n{routes}\nskater A red a\nskater B red b"
-  dance = dance_file.parse(text)
-  conductor.perform(dance, _ => {}) catch conductor.Trouble(trouble) { return trouble.cause }
-  none
+fn pair_on(reach: Int, routes: Str) -> Text {
+  "pond 30 12 supply 2 reach {reach}e-3\n{routes}\nskater A red a\nskater B red b"
 }
 
 // A goes along the top edge in four seconds, and curves off the pond by an eighth of `depth`.
@@ -27,14 +23,15 @@ test "a skater in the way is blamed, and not a slight curve off the pond" (
 ) {
   var rng = random.new(seed)
   in_the_way = "route b 16\nat 0 {10_000 + rng.below(6000)}e-3 {rng.below(500)}e-3"
-  expect cause_of(reach, along_the_edge(rng.below(1500)) + in_the_way)
-    is some(:too_close("A", "B") | :collision("A", "B"))
+  text = pair_on(reach, along_the_edge(rng.below(1500)) + in_the_way)
+  expect trouble_of(text)?.cause is some(:too_close("A", "B") | :collision("A", "B"))
 }
 
 test "a wide curve off the pond is blamed, and not a neighbor" (seed: u64, reach: Reach) {
   var rng = random.new(seed)
   beside = "route b 16\nat 0 {rng.below(8000)}e-3 {enough_room(reach, edit rng)}e-3"
-  expect cause_of(reach, along_the_edge(3000 + rng.below(8000)) + beside) == :off_pond("A")
+  text = pair_on(reach, along_the_edge(3000 + rng.below(8000)) + beside)
+  expect trouble_of(text)?.cause == :off_pond("A")
 }
 
 test "a leap is blamed, and not a neighbor or the edge" (seed: u64, reach: Reach) {
@@ -43,5 +40,6 @@ test "a leap is blamed, and not a neighbor or the edge" (seed: u64, reach: Reach
   (from, to) = ("{x}e-3 {y}e-3", "{x + 700 + rng.below(20_000)}e-3 {y}e-3")
   leap = "route a 4\nat 0 {from}\nat 1 {from}\nat 1.001 {to}\nat 2 {to}\n"
   beside = "route b 4\nat 0 {x}e-3 {y + enough_room(reach, edit rng) + 450}e-3"
-  expect cause_of(reach, leap + beside) == :too_abrupt("A")
+  text = pair_on(reach, leap + beside)
+  expect trouble_of(text)?.cause == :too_abrupt("A")
 }

@@ -3,8 +3,7 @@
 import random
 import ./dance_file
 import ./plain_dance { Place, PlainDance }
-import ./referee
-import ./show { Show }
+import ./planning { expect_skated, trouble_of }
 
 type Reach = Int where 1250 <= it <= 4000
 
@@ -31,17 +30,6 @@ fn route_in(name: Str, width: Int, height: Int, pauses: Bool, edit rng: random.R
   }
 
   text
-}
-
-fn expect_skated(text: Str) {
-  expect referee.broken_rule(text, Show.plan(dance_file.parse(text))) is none
-}
-
-fn refusal(text: Str) -> Text? {
-  dance = dance_file.parse(text)
-  planned = Show.plan(dance) catch trouble { return trouble.message() }
-  expect referee.broken_rule(text, planned) is none
-  none
 }
 
 test "skaters in boxes that are just far enough apart, and fill the pond, are never refused" (
@@ -84,7 +72,7 @@ test "partners who keep just far enough apart, at any angle, only need room for 
   [a, b] = dance.dancers.map(dancer => dancer.home(dance.pond)) else panic("there are two")
   squared = (a.column - b.column).pow(2) + (a.row - b.row).pow(2)
   homes_are_close = 1_000_000 * squared < (reach + home_margin).pow(2)
-  message = refusal(text) else "none"
+  message = trouble_of(text)?.message() else "none"
   is_at_home = message.starts_with("at 0.00 s") or message.starts_with("at 1.20 s")
   expect message == "none" or (homes_are_close and is_at_home)
 }
@@ -92,11 +80,12 @@ test "partners who keep just far enough apart, at any angle, only need room for 
 test "routes that are far enough apart can still have homes that aren't" {
   // These marks are 2.75 apart, but the nearest coils are 1 1 and 2 2.
   still = "route r 1\nat 0 0.51 0.51\nskater A red r\nskater B red r shift 1.945 1.945"
-  expect refusal("pond 4 4 supply 1\n{still}") == "at 0.00 s, A and B would bump into each other"
+  expect trouble_of("pond 4 4 supply 1\n{still}")?.message()
+    == "at 0.00 s, A and B would bump into each other"
 
   // These are 4.25 apart, but the coils are 1 1 and 4 2, which is under reach + 0.25.
   wider = "route r 1\nat 0 0.6 0.6\nskater A red r\nskater B red r shift 3.83 1.85"
-  expect refusal("pond 6 4 supply 1 reach 3\n{wider}")
+  expect trouble_of("pond 6 4 supply 1 reach 3\n{wider}")?.message()
     == "at 1.00 s, B is too close to A for any coil to pull just one of them"
 }
 
@@ -114,8 +103,8 @@ test "a lone skater is only refused if its route curves well off the pond" (
   marks = List.filled_by(1200, time => dance.parts[0].mark(time))
   if marks.all(mark => mark.distance(dance.onto_pond(mark)) <= 0.2) {
     expect_skated(text)
-  } else if refusal(text) is some(message) {
-    expect message.ends_with("A's route curves off the pond")
+  } else if trouble_of(text) is some(trouble) {
+    expect trouble.message().ends_with("A's route curves off the pond")
   }
 }
 
@@ -168,7 +157,7 @@ test "a faster route can be refused, though it has the room" {
     text.add("at {42 * i}e-3 {stop}\nat {42 * i + 10}e-3 {stop}\n")
   }
 
-  expect refusal("{text}skater A red r shift 1.137 0\nskater B red r shift 0 2.228")
+  expect trouble_of("{text}skater A red r shift 1.137 0\nskater B red r shift 0 2.228")?.message()
     == "at 0.10 s, A is too close to B for any coil to pull just one of them"
 }
 

@@ -1,8 +1,6 @@
 import random
-import ./dance_file
+import ./planning { expect_skated, show_of, trouble_of }
 import ./referee
-
-fn show_of(text: Str) -> Show { Show.plan(dance_file.parse(text)) }
 
 // Four skaters stand still for two seconds, skate a diagonal and back, and stand for two more.
 fn diagonal_dance(supply: Int) -> Text {
@@ -29,7 +27,7 @@ test "a weak supply slows just the passage that needs it" {
   [passage] = planned.slow_passages() else panic("expected one passage")
   expect passage.start == 2000 and passage.end == 10_000 and 50 <= passage.percent < slow_percent
 
-  expect referee.broken_rule(diagonal_dance(1), planned) is none
+  expect_skated(diagonal_dance(1))
 
   // Longer ticks cost real time, but the dance's clock still moves a whole stride in each.
   expect planned.clocks[..600] == List.filled_by(600, i => u32(20 * (i + 1)))
@@ -38,10 +36,7 @@ test "a weak supply slows just the passage that needs it" {
 const village: Str = embed "../examples/village.pond"
 const snowflake: Str = embed "../examples/snowflake.pond"
 
-test "the examples keep every rule" {
-  text = each(village, snowflake)
-  expect referee.broken_rule(text, show_of(text)) is none
-}
+test "the examples keep every rule" { expect_skated(each(village, snowflake)) }
 
 test "the referee notices a table that was planned for other hardware" {
   planned = show_of(diagonal_dance(4))
@@ -77,8 +72,7 @@ type ReachTenths = Int where 13 <= it <= 40
 type Gap = Int where 0 <= it <= 4
 
 test "a dance with room to spare is never refused" (seed: u64, reach: ReachTenths) {
-  roomy = random_dance(seed, reach, gap: 2 + 2 * reach.ceil_div(10))
-  expect referee.broken_rule(roomy, show_of(roomy)) is none
+  expect_skated(random_dance(seed, reach, gap: 2 + 2 * reach.ceil_div(10)))
 }
 
 test "a crowded dance keeps every rule, or is refused for crowding" (
@@ -87,13 +81,7 @@ test "a crowded dance keeps every rule, or is refused for crowding" (
   gap: Gap,
 ) {
   crowded = random_dance(seed, reach, gap)
-  dance = dance_file.parse(crowded)
-  planned = Show.plan(dance) catch trouble {
-    expect trouble.cause is :collision(_, _) | :too_close(_, _)
-    return
-  }
-
-  expect referee.broken_rule(crowded, planned) is none
+  expect trouble_of(crowded)?.cause is none | some(:collision(_, _) | :too_close(_, _))
 }
 
 test "no part of a route is left out, however quickly it's over" (seed: u64, reach: ReachTenths) {
@@ -105,13 +93,7 @@ test "no part of a route is left out, however quickly it's over" (seed: u64, rea
 
   pond = "pond 7 7 supply 1 reach {reach}e-1 slots {1 + rng.below(6)}"
   text = "{pond}\nroute r {lap}e-3\n{waypoints}skater A red r ahead {rng.below(lap)}e-3"
-  dance = dance_file.parse(text)
-  planned = Show.plan(dance) catch trouble {
-    expect trouble.cause is :too_abrupt(_)
-    return
-  }
-
-  expect referee.broken_rule(text, planned) is none
+  expect trouble_of(text)?.cause is none | some(:too_abrupt(_))
 }
 
 test "the report's totals are the table's" {
