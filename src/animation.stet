@@ -9,7 +9,7 @@ import ./ice { Ice }
 import ./pond { Pond, tick_ms }
 import ./pulse_table { Table }
 import ./show { Show }
-import ./village { pixel_of }
+import ./scenery { pixel_of }
 
 const ticks_per_frame = 2
 const track_frames = 40
@@ -56,7 +56,8 @@ type Scene {
 // One slot's pulse, and the coils of it that pulled a skater.
 type Firing { pulse: Pulse, tugging: List<Coil> = [] }
 
-// The track has the pixel where the skater was in each recent frame, oldest first.
+// How a Skater is drawn, which has no effect on where it goes. The track has the pixel where it was
+// in each recent frame, oldest first.
 type Figure { track: Deque<(Int, Int)> = Deque(), faces_left: Bool = false }
 
 fn Scene.new(planned: Show) -> Scene {
@@ -109,7 +110,7 @@ fn Scene.follow_skaters(edit self) {
 
 // The timeline under the pond marks the passages that are slowed.
 fn draw_backdrop(planned: Show) -> Canvas {
-  var picture = village.draw(planned.dance.pond)
+  var picture = scenery.draw(planned.dance.pond)
   (left, y) = timeline_pixel(0, planned, picture)
   picture.rounded_rectangle(left, y - 2, picture.width - 2 * timeline_margin, 5, 2, :snow_shadow)
   for passage in planned.slow_passages() {
@@ -127,9 +128,9 @@ fn timeline_pixel(time: Int, planned: Show, picture: Canvas) -> (Int, Int) {
 }
 
 fn Scene.draw(self, planned: Show, edit picture: Canvas) {
-  for coil in @cooling { mark(coil, 4, :fading, edit picture) }
+  for coil in @cooling { draw_spot(coil, 4, :fading, edit picture) }
   for pulse in @pulses { draw_pulse(pulse, planned.dance.pond, edit picture) }
-  for coil in @tugging { mark(coil, 4, :lit, edit picture) }
+  for coil in @tugging { draw_spot(coil, 4, :amber, edit picture) }
   @draw_lights(planned.dance.lights, edit picture)
   for figure in @figures { figure.draw_track(edit picture) }
 
@@ -144,21 +145,21 @@ fn Scene.draw(self, planned: Show, edit picture: Canvas) {
   picture.disc(x, y, 5, :horizon)
 }
 
-// Lights the drivers' lamps, and marks every crossing that they power.
+// Turns on the drivers' lamps, and puts a spot on every crossing that they power.
 fn draw_pulse(pulse: Pulse, pond: Pond, edit picture: Canvas) {
   each_line(pulse.columns, column => {
-    (x, y) = village.column_lamp(column, pond)
-    picture.disc(x, y, 2, :lit)
+    (x, y) = scenery.column_lamp(column, pond)
+    picture.disc(x, y, 2, :amber)
   })
 
   each_line(pulse.rows, row => {
-    (x, y) = village.row_lamp(row)
-    picture.disc(x, y, 2, :lit)
-    each_line(pulse.columns, column => mark(Coil { column, row }, 2, :ghost, edit picture))
+    (x, y) = scenery.row_lamp(row)
+    picture.disc(x, y, 2, :amber)
+    each_line(pulse.columns, column => draw_spot(Coil { column, row }, 2, :ghost, edit picture))
   })
 }
 
-// A glow covers its coil's mark, so one that's pulling a skater is marked again.
+// A glow covers its coil's spot, so that's drawn again if the coil is pulling a skater.
 fn Scene.draw_lights(self, lights: CoilSet, edit picture: Canvas) {
   for Firing { pulse, .. } in @recent {
     each_line(pulse.rows, row => {
@@ -171,7 +172,7 @@ fn Scene.draw_lights(self, lights: CoilSet, edit picture: Canvas) {
 
   for firing in @recent {
     for coil in firing.tugging {
-      if lights.has(coil) { mark(coil, 4, :lit, edit picture) }
+      if lights.has(coil) { draw_spot(coil, 4, :amber, edit picture) }
     }
   }
 }
@@ -186,7 +187,7 @@ fn draw_glow(coil: Coil, edit picture: Canvas) {
   picture.disc(x, y, 2, :snow)
 }
 
-fn mark(coil: Coil, radius: Int, color: Color, edit picture: Canvas) {
+fn draw_spot(coil: Coil, radius: Int, color: Color, edit picture: Canvas) {
   (x, y) = pixel_of(Point.of_coil(coil))
   picture.disc(x, y, radius, color)
 }

@@ -132,7 +132,7 @@ test "each frame lights just the coils that the table powers, by what they do" {
         if exposure.has_figure_over(x, y) or color is :track | :old_track { continue }
 
         expected: Color = if exposure.slots.any(slot => slot.tugging.has((column, row))) {
-          :lit
+          :amber
         } else if exposure.slots.any(slot => slot.powered.has((column, row))) {
           :ghost
         } else if before.slots.any(slot => slot.tugging.has((column, row))) {
@@ -183,7 +183,7 @@ test "a light glows in just the frames in which the table powers its coil" {
         expect halo == if glows { Color.window } else { Color.ice_shine }
         if glows {
           is_tugging = slots.any(slot => slot.tugging.has(coil))
-          expect middle == if is_tugging { Color.lit } else { Color.snow }
+          expect middle == if is_tugging { Color.amber } else { Color.snow }
         }
 
         if lights.has(coil) { _ = seen.add((middle, halo)) }
@@ -191,7 +191,7 @@ test "a light glows in just the frames in which the table powers its coil" {
     }
   }
 
-  expect seen.has((:snow, :window)) and seen.has((:lit, :window))
+  expect seen.has((:snow, :window)) and seen.has((:amber, :window))
   expect seen.has((:ice_shine, :ice_shine))
 }
 
@@ -225,14 +225,14 @@ test "each frame lights the lamps of just the drivers that were on" {
     powered = exposure.slots.flat_map(slot => slot.powered)
     for column in 0..11 {
       (x, _) = pixel_at(Place { x: F64(column), y: 0.0 })
-      (_, y) = village.column_lamp(0, planned.dance.pond)
-      expect (movie.color(frame, (x, y)) is :lit) == powered.any(coil => coil.0 == column)
+      (_, y) = scenery.column_lamp(0, planned.dance.pond)
+      expect (movie.color(frame, (x, y)) is :amber) == powered.any(coil => coil.0 == column)
     }
 
     for row in 0..7 {
-      (x, _) = village.row_lamp(0)
+      (x, _) = scenery.row_lamp(0)
       (_, y) = pixel_at(Place { x: 0.0, y: F64(row) })
-      expect (movie.color(frame, (x, y)) is :lit) == powered.any(coil => coil.1 == row)
+      expect (movie.color(frame, (x, y)) is :amber) == powered.any(coil => coil.1 == row)
     }
   }
 }

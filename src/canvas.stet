@@ -14,7 +14,7 @@ pub table Color | rgb: u32 {
   old_track     | 0xd8eefa
   track         | 0xffffff
   shadow        | 0x86b0d0
-  lit           | 0xffb52e
+  amber         | 0xffb52e
   fading        | 0xecd9a0
   ghost         | 0x9d8fe0
   window        | 0xffe08a

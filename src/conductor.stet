@@ -349,11 +349,11 @@ fn Conductor.plan_tick(self, tolerance: Length, tactic: Tactic) -> Tick {
     }
   }
 
-  lit = lights.out_of_reach(@dance.lights, @ice.skaters, choices, pond.reach)
-  var wanted = copy lit
+  safe_lights = lights.out_of_reach(@dance.lights, @ice.skaters, choices, pond.reach)
+  var wanted = copy safe_lights
   for done, choice in choices {
     invariant every coil: Coil {
-      wanted.has(coil) == (lit.has(coil) or choices[..done].has(coil))
+      wanted.has(coil) == (safe_lights.has(coil) or choices[..done].has(coil))
     }
 
     if choice is some(coil) { wanted.add(coil) }
@@ -365,14 +365,14 @@ fn Conductor.plan_tick(self, tolerance: Length, tactic: Tactic) -> Tick {
   // The lights are the only other coils that are wanted, and they reach nobody.
   prove every i, skater in @ice.skaters {
     every coil: Coil {
-      if lit.has(coil) {
+      if safe_lights.has(coil) {
         not may_reach(coil, skater, areas[i], choices[i], pond.reach)
       }
     }
   }
 
   proof only_choices_are_felt(
-    @ice.skaters, areas, pond.reach, guarded, contested, choices, lit, wanted, pulses,
+    @ice.skaters, areas, pond.reach, guarded, contested, choices, safe_lights, wanted, pulses,
   )
   Tick { areas, choices, pulses, clock: @clock }
 }

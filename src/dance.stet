@@ -7,7 +7,9 @@ import ./route { Leg, Route, Time }
 
 pub type Coat = red | orange | yellow | green | blue | purple | pink | black
 
-// A dancer follows its route `ahead` of the clock, and moved by `shift`.
+// A `skater` line of the dance file, which says where that skater should be. That place is its
+// mark, and follows its route `ahead` of the clock, moved by `shift`. Where it really is on the ice
+// is an ice.Skater, and how it's drawn is an animation.Figure. Lists of all three are in one order.
 pub data Dancer {
   name: Text,
   coat: Coat,
@@ -49,7 +51,7 @@ pub fn Dancer.moved_by(self, change: Int) -> Dancer {
   Dancer { ..self, ahead: (@ahead + change).floor_mod(@route.lap) }
 }
 
-// Two dancers on one route skate the same figure, exactly as far apart in time as they were asked
+// Two dancers on one route skate the same path, exactly as far apart in time as they were asked
 // to.
 pub proof fn partners_keep_their_lead(leader: Dancer, follower: Dancer, time: Time) {
   require identical(leader.route, follower.route), leader.ahead >= follower.ahead

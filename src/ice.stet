@@ -16,6 +16,8 @@ pub const max_tug = 2 * strength / 5
 // speed.
 pub const glide_ticks = 2
 
+// Where a skater really is, which may not be where its Dancer says that it should be.
+//
 // Drag is proportional to speed, so a velocity is the same thing as the place where the skater
 // would coast to rest. In that form, a tug has the same effect however long its tick lasts.
 pub data Skater { position: Point, rest: Point }

@@ -12,7 +12,7 @@ const one = 65_536
 // The program's marks are rounded, so they can be this far from the plain dance's.
 const rounding = 0.002
 
-data Figure { x: Int, y: Int, rest_x: Int, rest_y: Int }
+data PlainSkater { x: Int, y: Int, rest_x: Int, rest_y: Int }
 
 fn in_coils(x: Int, y: Int) -> Place { Place { x: F64(x) / F64(one), y: F64(y) / F64(one) } }
 
@@ -36,11 +36,11 @@ fn powered_coils(pulse: Pulse) -> List<(Int, Int)> {
   powered
 }
 
-fn at_home(planned: Show) -> List<Figure> {
+fn at_home(planned: Show) -> List<PlainSkater> {
   planned.dance.dancers.map(dancer => {
     home = dancer.home(planned.dance.pond)
     (x, y) = (home.column * one, home.row * one)
-    Figure { x, y, rest_x: x, rest_y: y }
+    PlainSkater { x, y, rest_x: x, rest_y: y }
   })
 }
 
@@ -56,10 +56,10 @@ pub data Slot { powered: List<(Int, Int)>, tugging: List<(Int, Int)>, places: Li
 // Returns each slot of the show, with the dance's time at the end of its tick.
 pub fn slots_of(text: Str, planned: Show) -> List<(Slot, Int)> {
   dance = PlainDance.of(text)
-  var figures = at_home(planned), slots = List<(Slot, Int)>()
+  var skaters = at_home(planned), slots = List<(Slot, Int)>()
   for tick, pulses in ticks_of(planned) {
     clock = Int(planned.clocks[tick])
-    broken = play_tick(edit figures, pulses, dance, slot => slots.push((slot, clock)))
+    broken = play_tick(edit skaters, pulses, dance, slot => slots.push((slot, clock)))
     if broken is not none { panic("the show breaks a rule") }
   }
 
@@ -72,32 +72,32 @@ pub fn broken_rule(text: Str, planned: Show) -> Text? {
   length = dance.length()
   start = at_home(planned)
   if start.size != dance.parts.size { return "a skater is missing" }
-  for i, figure in start {
-    (home, mark) = (in_coils(figure.x, figure.y), dance.onto_pond(dance.parts[i].mark(0)))
+  for i, skater in start {
+    (home, mark) = (in_coils(skater.x, skater.y), dance.onto_pond(dance.parts[i].mark(0)))
     if max((home.x - mark.x).abs(), (home.y - mark.y).abs()) > 0.5 + rounding {
       return "a skater didn't start on the nearest coil"
     }
   }
 
-  var figures = copy start, clock = 0
+  var skaters = copy start, clock = 0
   var widest_miss = 0.0  // Of the marks at the times that the clock has passed over.
   for tick, pulses in ticks_of(planned) {
-    before = copy figures
-    if play_tick(edit figures, pulses, dance, _ => {}) is some(rule) { return rule }
+    before = copy skaters
+    if play_tick(edit skaters, pulses, dance, _ => {}) is some(rule) { return rule }
     if broken_light_rule(before, pulses, dance) is some(rule) { return rule }
     if clock == length { continue }
     if not (clock <= planned.clocks[tick] <= clock + 20) { return "the clock jumped" }
     earlier = replace(edit clock, planned.clocks[tick])
-    for i, figure in figures {
+    for i, skater in skaters {
       mark = dance.parts[i].mark(clock)
-      if in_coils(figure.x, figure.y).distance(mark) >= 0.75 { return "out of step" }
+      if in_coils(skater.x, skater.y).distance(mark) >= 0.75 { return "out of step" }
       headed = in_coils(before[i].rest_x, before[i].rest_y)
       for passed in earlier + 1..clock {
         widest_miss = max(widest_miss, headed.distance(dance.parts[i].mark(passed)))
       }
 
       if headed.distance(mark) < 0.1 - rounding
-          and headed != in_coils(figure.rest_x, figure.rest_y) {
+          and headed != in_coils(skater.rest_x, skater.rest_y) {
         return "a skater was tugged while it was on course"
       }
     }
@@ -105,13 +105,13 @@ pub fn broken_rule(text: Str, planned: Show) -> Text? {
 
   if widest_miss >= 0.5 { return "part of a route was left out" }
   if clock != length { return "the dance was cut short" }
-  if figures != start { return "it didn't end as it began" }
+  if skaters != start { return "it didn't end as it began" }
   none
 }
 
 // A light is powered once in a tick. It may only be dark if it's within reach of the box between a
 // skater and its resting place, or of where one tug could take that, which is under 0.23 further.
-fn broken_light_rule(figures: [Figure], pulses: [Pulse], dance: PlainDance) -> Text? {
+fn broken_light_rule(skaters: [PlainSkater], pulses: [Pulse], dance: PlainDance) -> Text? {
   if dance.lights.is_empty() { return none }
   powered = pulses.flat_map(pulse => powered_coils(pulse))
   limit = (dance.reach_thousandths + 230) * one / 1000
@@ -119,10 +119,10 @@ fn broken_light_rule(figures: [Figure], pulses: [Pulse], dance: PlainDance) -> T
     times = powered.count(coil => coil == light)
     if times > 1 { return "a light was powered twice in a tick" }
     (x, y) = (light.0 * one, light.1 * one)
-    is_passed = figures.any(
-      figure => is_near(
-        x - x.clamp(min(figure.x, figure.rest_x), max(figure.x, figure.rest_x)),
-        y - y.clamp(min(figure.y, figure.rest_y), max(figure.y, figure.rest_y)),
+    is_passed = skaters.any(
+      skater => is_near(
+        x - x.clamp(min(skater.x, skater.rest_x), max(skater.x, skater.rest_x)),
+        y - y.clamp(min(skater.y, skater.rest_y), max(skater.y, skater.rest_y)),
         limit,
       )
     )
@@ -134,7 +134,7 @@ fn broken_light_rule(figures: [Figure], pulses: [Pulse], dance: PlainDance) -> T
 }
 
 fn play_tick(
-  edit figures: List<Figure>,
+  edit skaters: List<PlainSkater>,
   pulses: [Pulse],
   dance: PlainDance,
   on_slot: fn(Slot),
@@ -148,33 +148,33 @@ fn play_tick(
     var tugging = List<(Int, Int)>()
     for (column, row) in powered {
       (x, y) = (column * one, row * one)
-      if figures.count(figure => is_near(x - figure.x, y - figure.y, reach)) > 1 {
+      if skaters.count(skater => is_near(x - skater.x, y - skater.y, reach)) > 1 {
         return "one coil tugged two skaters"
       }
 
-      for i, edit figure in figures {
-        (across, down) = (x - figure.x, y - figure.y)
+      for i, edit skater in skaters {
+        (across, down) = (x - skater.x, y - skater.y)
         if not is_near(across, down, reach) { continue }
         if not tugged.add(i) { return "a skater was tugged twice in a tick" }
         tugging.push((column, row))
         pull = (reach.pow(2) - across.pow(2) - down.pow(2)) * gain / one / one
-        figure.rest_x += part_of(across, pull)
-        figure.rest_y += part_of(down, pull)
+        skater.rest_x += part_of(across, pull)
+        skater.rest_y += part_of(down, pull)
       }
     }
 
-    for edit figure in figures {
-      figure.x += part_of(figure.rest_x - figure.x, one / (2 * dance.slots))
-      figure.y += part_of(figure.rest_y - figure.y, one / (2 * dance.slots))
+    for edit skater in skaters {
+      skater.x += part_of(skater.rest_x - skater.x, one / (2 * dance.slots))
+      skater.y += part_of(skater.rest_y - skater.y, one / (2 * dance.slots))
     }
 
-    for i, figure in figures {
-      if figures[..i].any(other => is_near(figure.x - other.x, figure.y - other.y, one)) {
+    for i, skater in skaters {
+      if skaters[..i].any(other => is_near(skater.x - other.x, skater.y - other.y, one)) {
         return "two skaters touched"
       }
     }
 
-    on_slot(Slot { powered, tugging, places: figures.map(figure => in_coils(figure.x, figure.y)) })
+    on_slot(Slot { powered, tugging, places: skaters.map(skater => in_coils(skater.x, skater.y)) })
   }
 
   none

@@ -1,7 +1,7 @@
 import random
 import ./dance_file
 import ./geometry { Point, unit }
-import ./random_village
+import ./random_dances
 
 fn outcome(dance: Dance, work_limit: Int = max_work) -> Text {
   changes = best_changes(dance, work_limit) catch refusal { return refusal.message() }
@@ -63,7 +63,7 @@ fn PlainSearch.last_has_room(self, changes: [Int]) -> Bool {
 }
 
 test "the choice is that of trying every timing in order" (seed: u64) {
-  dance = dance_file.parse(random_village.with_parties(seed))
+  dance = dance_file.parse(random_dances.with_parties(seed))
   expect outcome(dance) == plain_outcome(dance)
 }
 

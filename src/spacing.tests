@@ -1,14 +1,14 @@
 import random
 import ./dance { Dance }
 import ./dance_file
-import ./random_village
+import ./random_dances
 
 test "skipping finds the same time as looking at every millisecond" (seed: u64) {
   var rng = random.new(seed)
   length = [60, 1200, 6000][rng.below(3)]
-  var text = random_village.pond_and_routes(2 + rng.below(12), length, edit rng)
+  var text = random_dances.pond_and_routes(2 + rng.below(12), length, edit rng)
   for number in 0..3 {
-    text.add("{random_village.skater(number, length, edit rng)}\n")
+    text.add("{random_dances.skater(number, length, edit rng)}\n")
   }
 
   dance = dance_file.parse(text)
@@ -80,7 +80,7 @@ test "partners in step take one look, and those a millisecond out of step don't"
   expect first_tight("{pair} 600.001 shift 2.75 0", edit work) is some(time) and time >= 300_000
 }
 
-// Two skaters follow one figure in step, each on a route of its own. B's is written from another
+// Two skaters follow one path in step, each on a route of its own. B's is written from another
 // waypoint on, and may go around twice. Returns the dance, and how many legs they each skate.
 fn formation(x: Int, y: Int, reach: Int, longest_leg: Int, edit rng: random.Rng) -> (Dance, Int) {
   legs = List.filled_by(2 + rng.below(6), _ => {

@@ -1,7 +1,7 @@
 import random
 import ./dance_file
 import ./geometry { Point }
-import ./random_village
+import ./random_dances
 import ./timing { Timing }
 
 fn lines_of(dance: Dance, has_room: Bool = false) -> List<Text> {
@@ -57,9 +57,9 @@ fn plain_lines(dance: Dance) -> List<Text> {
 test "the lines are those of looking at every millisecond" (seed: u64) {
   var rng = random.new(seed)
   length = [6, 120, 2400][rng.below(3)]
-  var text = random_village.pond_and_routes(2 + rng.below(12), length, edit rng)
+  var text = random_dances.pond_and_routes(2 + rng.below(12), length, edit rng)
   for number in 0..4 {
-    text.add("{random_village.skater(number, length, edit rng)}\n")
+    text.add("{random_dances.skater(number, length, edit rng)}\n")
   }
 
   dance = dance_file.parse(text)
@@ -67,7 +67,7 @@ test "the lines are those of looking at every millisecond" (seed: u64) {
 }
 
 test "no line is lost by passing over the pairs that a timing has kept apart" (seed: u64) {
-  dance = dance_file.parse(random_village.with_parties(seed))
+  dance = dance_file.parse(random_dances.with_parties(seed))
   timed = Timing.choose(dance) catch _ { return }
   expect lines_of(timed.dance, has_room: true) == plain_lines(timed.dance)
 }
@@ -99,7 +99,7 @@ fn written_offset(least: Int, step: Int, edit rng: random.Rng) -> (Int, Int, Int
   (x * length / long * [1, -1][rng.below(2)], y * length / long * [1, -1][rng.below(2)], length)
 }
 
-// Two skaters stand or skate one figure. B is always x and y thousandths from A, by any mix of
+// Two skaters stand or skate one path. B is always x and y thousandths from A, by any mix of
 // their shifts and their waypoints.
 fn written_apart(x: Int, y: Int, reach: Int, edit rng: random.Rng) -> Dance {
   shifts = List.filled_by(4, _ => rng.below(2) * (rng.below(6000) - 3000))

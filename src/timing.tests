@@ -1,6 +1,6 @@
 import ./dance_file
 import ./pond { Pond }
-import ./random_village
+import ./random_dances
 
 fn pair_of(first: Str, second: Str) -> Dance {
   routes = "route line 2\nat 0 1 1\nat 1 9 1\nroute spot 2\nat 0 0.51 0.51\n"
@@ -17,7 +17,7 @@ test "the last check only passes a timing with room" {
   expect confirm_room(pair_of("line", "line"))
 }
 
-// Takes the parties out of a random village, and writes in the times that the "moved" lines give.
+// Takes the parties out of a random dance, and writes in the times that the "moved" lines give.
 fn written_in(text: Str, moves: [Text]) -> Text {
   var rewritten = ""
   for line in text.lines() {
@@ -36,7 +36,7 @@ fn written_in(text: Str, moves: [Text]) -> Text {
 }
 
 test "writing in the printed times gives the very dancers that are planned" (seed: u64) {
-  text = random_village.with_parties(seed)
+  text = random_dances.with_parties(seed)
   dance = dance_file.parse(text)
   timed = Timing.choose(dance) catch _ { return }
   plain = dance_file.parse(written_in(text, timed.moves()))
@@ -50,7 +50,7 @@ fn outcome_of(dance: Dance) -> List<Text> {
 }
 
 test "lights never change the timing, even with one on every coil" (seed: u64) {
-  text = random_village.with_parties(seed)
+  text = random_dances.with_parties(seed)
   dark = dance_file.parse(text)
   Pond { columns, rows, .. } = dark.pond
   lights = List.filled_by(columns * rows, i => "light {i % columns} {i / columns}\n")

@@ -55,7 +55,7 @@ proof fn only_choices_are_felt(
   guarded: CoilSet,
   contested: CoilSet,
   choices: [Coil?],
-  lit: CoilSet,
+  safe_lights: CoilSet,
   wanted: CoilSet,
   pulses: [Pulse],
 ) {
@@ -76,11 +76,14 @@ proof fn only_choices_are_felt(
 
   require every i, skater in skaters {
     every coil: Coil {
-      if lit.has(coil) { not may_reach(coil, skater, areas[i], choices[i], reach) }
+      if safe_lights.has(coil) { not may_reach(coil, skater, areas[i], choices[i], reach) }
     }
   }
 
-  require every coil: Coil { wanted.has(coil) == (lit.has(coil) or choices.has(coil)) }
+  require every coil: Coil {
+    wanted.has(coil) == (safe_lights.has(coil) or choices.has(coil))
+  }
+
   require every coil: Coil {
     if guarded.has(coil) {
       pulses.count(pulse => pulse.powers(coil)) == Int(wanted.has(coil))
