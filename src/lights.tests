@@ -3,6 +3,7 @@ import ./conductor
 import ./dance_file
 import ./plain_dance { Place, PlainDance }
 import ./planning { expect_skated, show_of }
+import ./random_dances { ReachThousandths }
 import ./referee
 
 // Returns how often the coil is powered in each tick.
@@ -61,11 +62,9 @@ test "the referee notices a light that's missed, and a coil that tugs for no rea
     == "a skater was tugged while it was on course"
 }
 
-type ReachThousandths = Int where 1250 <= it <= 4000
-
 // Two skaters dart about in boxes that are reach + 1.7 apart, on a pond that has anything
 // from a few lights to one on every coil.
-fn random_dance(seed: u64, reach: Int) -> Text {
+fn pair_among_lights(seed: u64, reach: Int) -> Text {
   var rng = random.new(seed)
   var text = "pond 14 8 supply {1 + rng.below(9)} reach {reach}e-3 slots {1 + rng.below(6)}\n"
   for skater in 0..2 {
@@ -91,14 +90,14 @@ test "a dance with room keeps every rule, wherever its lights are" (
   seed: u64,
   reach: ReachThousandths,
 ) {
-  expect_skated(random_dance(seed, reach))
+  expect_skated(pair_among_lights(seed, reach))
 }
 
 test "a light that's reach + 1.25 from every route is never dark" (
   seed: u64,
   reach: ReachThousandths,
 ) {
-  text = random_dance(seed, reach)
+  text = pair_among_lights(seed, reach)
   dance = PlainDance.of(text)
   marks = dance.parts.flat_map(part => List.filled_by(1200, time => part.mark(time)))
   clear = dance.lights.filter(((column, row)) => {
@@ -170,7 +169,7 @@ test "the report ends with just the lights that the table never powers" (
   seed: u64,
   reach: ReachThousandths,
 ) {
-  text = random_dance(seed, reach)
+  text = pair_among_lights(seed, reach)
   planned = show_of(text)
   powered = Set.of(referee.slots_of(text, planned).flat_map(((slot, _)) => slot.powered))
   expected = PlainDance.of(text).lights

@@ -1,5 +1,9 @@
-// Draws dances whose routes overlap, for the tests of spacing and timing.
+// What the tests that draw random dances share. The dances here have routes that overlap, for the
+// tests of spacing and timing.
 import random
+
+// A reach as it's written, in thousandths of a coil. The program's Reach is in 65,536ths.
+pub type ReachThousandths = Int where 1250 <= it <= 4000
 
 // Returns a pond line, and the routes r0 to r3. Their laps divide `length`, and the first is that
 // long. Some have pauses or darts, and they can curve off the pond.

@@ -2,8 +2,7 @@
 // refusal gives the right reason. Lengths here are in thousandths of a coil.
 import random
 import ./planning { trouble_of }
-
-type Reach = Int where 1250 <= it <= 4000
+import ./random_dances { ReachThousandths }
 
 fn pair_on(reach: Int, routes: Str) -> Text {
   "pond 30 12 supply 2 reach {reach}e-3\n{routes}\nskater A red a\nskater B red b"
@@ -19,7 +18,7 @@ fn enough_room(reach: Int, edit rng: random.Rng) -> Int { reach + 1250 + rng.bel
 
 test "a skater in the way is blamed, and not a slight curve off the pond" (
   seed: u64,
-  reach: Reach,
+  reach: ReachThousandths,
 ) {
   var rng = random.new(seed)
   in_the_way = "route b 16\nat 0 {10_000 + rng.below(6000)}e-3 {rng.below(500)}e-3"
@@ -27,14 +26,17 @@ test "a skater in the way is blamed, and not a slight curve off the pond" (
   expect trouble_of(text)?.cause is some(:too_close("A", "B") | :collision("A", "B"))
 }
 
-test "a wide curve off the pond is blamed, and not a neighbor" (seed: u64, reach: Reach) {
+test "a wide curve off the pond is blamed, and not a neighbor" (
+  seed: u64,
+  reach: ReachThousandths,
+) {
   var rng = random.new(seed)
   beside = "route b 16\nat 0 {rng.below(8000)}e-3 {enough_room(reach, edit rng)}e-3"
   text = pair_on(reach, along_the_edge(3000 + rng.below(8000)) + beside)
   expect trouble_of(text)?.cause == :off_pond("A")
 }
 
-test "a leap is blamed, and not a neighbor or the edge" (seed: u64, reach: Reach) {
+test "a leap is blamed, and not a neighbor or the edge" (seed: u64, reach: ReachThousandths) {
   var rng = random.new(seed)
   (x, y) = (rng.below(3000), rng.below(2) * rng.below(3000))
   (from, to) = ("{x}e-3 {y}e-3", "{x + 700 + rng.below(20_000)}e-3 {y}e-3")

@@ -4,8 +4,7 @@ import random
 import ./dance_file
 import ./plain_dance { Place, PlainDance }
 import ./planning { expect_skated, trouble_of }
-
-type Reach = Int where 1250 <= it <= 4000
+import ./random_dances { ReachThousandths }
 
 // Routes have to stay this much more than the reach apart, and homes this much.
 const route_margin = 1250
@@ -34,7 +33,7 @@ fn route_in(name: Str, width: Int, height: Int, pauses: Bool, edit rng: random.R
 
 test "skaters in boxes that are just far enough apart, and fill the pond, are never refused" (
   seed: u64,
-  reach: Reach,
+  reach: ReachThousandths,
 ) {
   var rng = random.new(seed)
   gap = reach + route_margin
@@ -56,7 +55,7 @@ test "skaters in boxes that are just far enough apart, and fill the pond, are ne
 
 test "partners who keep just far enough apart, at any angle, only need room for their homes" (
   seed: u64,
-  reach: Reach,
+  reach: ReachThousandths,
 ) {
   var rng = random.new(seed)
   gap = reach + route_margin
@@ -91,7 +90,7 @@ test "routes that are far enough apart can still have homes that aren't" {
 
 test "a lone skater is only refused if its route curves well off the pond" (
   seed: u64,
-  reach: Reach,
+  reach: ReachThousandths,
 ) {
   var rng = random.new(seed)
   (width, height) = (1000 + 1000 * rng.below(6), 1000 + 1000 * rng.below(6))

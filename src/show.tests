@@ -51,7 +51,7 @@ test "the referee notices a partner who's out of step" {
 }
 
 // Six skaters each wander at random in a square of their own, with `gap` coils between the squares.
-fn random_dance(seed: u64, reach_tenths: Int, gap: Int) -> Text {
+fn six_wanderers(seed: u64, reach_tenths: Int, gap: Int) -> Text {
   var rng = random.new(seed)
   var text =
     "pond 64 64 supply {1 + rng.below(9)} reach {reach_tenths}e-1 slots {1 + rng.below(6)}\n"
@@ -72,7 +72,7 @@ type ReachTenths = Int where 13 <= it <= 40
 type Gap = Int where 0 <= it <= 4
 
 test "a dance with room to spare is never refused" (seed: u64, reach: ReachTenths) {
-  expect_skated(random_dance(seed, reach, gap: 2 + 2 * reach.ceil_div(10)))
+  expect_skated(six_wanderers(seed, reach, gap: 2 + 2 * reach.ceil_div(10)))
 }
 
 test "a crowded dance keeps every rule, or is refused for crowding" (
@@ -80,7 +80,7 @@ test "a crowded dance keeps every rule, or is refused for crowding" (
   reach: ReachTenths,
   gap: Gap,
 ) {
-  crowded = random_dance(seed, reach, gap)
+  crowded = six_wanderers(seed, reach, gap)
   expect trouble_of(crowded)?.cause is none | some(:collision(_, _) | :too_close(_, _))
 }
 
