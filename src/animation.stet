@@ -42,15 +42,14 @@ type Scene {
   frame: Int = 0,
   clock: Int = 0,
 
-  // What has happened since the last frame.
-  pulses: List<Pulse> = [],
-  tugging: List<Coil> = [],
+  // The latest slots, oldest first. When a frame is drawn, they're a whole frame's time.
+  recent: List<Firing> = [],
+
+  // How many of them have been played since the last frame. That's all of them, except at the first
+  // frame, which can follow the film's last much sooner.
+  fresh_count: Size = 0,
 
   cooling: List<Coil> = [],  // The coils that were tugging in the last frame.
-
-  // The slots of a whole frame's time, which is what the lights show. The first frame can follow
-  // the last much sooner than that, and a steady light mustn't blink there.
-  recent: Deque<Firing> = Deque(),
 }
 
 // One slot's pulse, and the coils of it that pulled a skater.
@@ -77,16 +76,15 @@ fn Scene.replay<E>(edit self, planned: Show, on_frame: fn(Scene) fails E) {
   opened.each_tick((tick, pulses) => pond.each_slot(pulses, pulse => {
     var firing = Firing { pulse }
     @ice.play(pulse, (_, coil) => firing.tugging.push(coil))
-    @pulses.push(pulse)
-    @tugging.extend(firing.tugging)
-    @recent.push_back(firing)
-    if @recent.size > frame_slots { _ = @recent.pop_front() }
+    @recent.push(firing)
+    @fresh_count += 1
     if slots_played % frame_slots == 0 {
+      if @recent.size > frame_slots { @recent.remove_range(0, @recent.size - frame_slots) }
       @clock = planned.clocks[tick]
       @follow_skaters()
       on_frame(self)
-      @cooling = replace(edit @tugging, [])
-      @pulses.clear()
+      @cooling = @fresh().flat_map(each => each.tugging)
+      @fresh_count = 0
       @frame += 1
     }
 
@@ -95,6 +93,8 @@ fn Scene.replay<E>(edit self, planned: Show, on_frame: fn(Scene) fails E) {
     panic("the planner wrote a bad table")
   }
 }
+
+fn Scene.fresh(self) -> [Firing] { @recent.last_items(@fresh_count) }
 
 fn Scene.follow_skaters(edit self) {
   for index, edit figure in @figures {
@@ -129,8 +129,11 @@ fn timeline_pixel(time: Int, planned: Show, picture: Canvas) -> (Int, Int) {
 
 fn Scene.draw(self, planned: Show, edit picture: Canvas) {
   for coil in @cooling { draw_spot(coil, 4, :fading, edit picture) }
-  for pulse in @pulses { draw_pulse(pulse, planned.dance.pond, edit picture) }
-  for coil in @tugging { draw_spot(coil, 4, :amber, edit picture) }
+  for firing in @fresh() { draw_pulse(firing.pulse, planned.dance.pond, edit picture) }
+  for firing in @fresh() {
+    for coil in firing.tugging { draw_spot(coil, 4, :amber, edit picture) }
+  }
+
   @draw_lights(planned.dance.lights, edit picture)
   for figure in @figures { figure.draw_track(edit picture) }
 
@@ -159,7 +162,9 @@ fn draw_pulse(pulse: Pulse, pond: Pond, edit picture: Canvas) {
   })
 }
 
-// A glow covers its coil's spot, so that's drawn again if the coil is pulling a skater.
+// Lights show a whole frame's time and not just what's fresh, or a steady one could blink in the
+// first frame. A glow covers its coil's spot, so that's drawn again if the coil is pulling a
+// skater.
 fn Scene.draw_lights(self, lights: CoilSet, edit picture: Canvas) {
   for Firing { pulse, .. } in @recent {
     each_line(pulse.rows, row => {

@@ -23,39 +23,6 @@ fn center_of(color: Color, pixels: [u8], width: Int) -> (Int, Int) {
   (sum_x / count, sum_y / count)
 }
 
-test "each frame shows the skaters where the pulses have taken them, in real time" {
-  // With one slot and one coil at a time, the two skaters slow each other.
-  text = """
-    pond 5 6 supply 1 slots 1
-    route line 2
-      at 0 1 1
-      at 1 3 1
-    skater Ada green line
-    skater Ben blue line shift 0 4
-    """
-  planned = show_of(text)
-  movie = movie_of(planned)
-
-  var rink = Scene.new(planned).ice, by_slot = List<List<Point>>()
-  Table.open(planned.table_bytes).each_tick(
-    (_, pulses) => for slot in 0..max(pulses.size, 1) {
-      rink.play(pulses.get(slot) else Pulse {}, (_, _) => {})
-      by_slot.push(rink.skaters.map(skater => skater.position))
-    }
-  )
-
-  expect by_slot.size > planned.clocks.size and movie.frames.size == by_slot.size.ceil_div(2)
-  for frame, pixels in movie.frames {
-    for index, color in [Color.green, Color.blue] {
-      (x, y) = pixel_of(by_slot[2 * frame][index])
-      (coat_x, coat_y) = center_of(color, pixels, movie.width)
-
-      // The coat's middle is about 16 pixels above the skates.
-      expect (coat_x - x).abs() <= 2 and (coat_y + 16 - y).abs() <= 2
-    }
-  }
-}
-
 test "the shortest dance has a frame" {
   text = "pond 2 2 supply 1\nroute spot 0.001\nat 0 0 0\nskater Ada red spot"
   expect movie_of(show_of(text)).frames.size == 1
@@ -237,15 +204,33 @@ test "each frame lights the lamps of just the drivers that were on" {
   }
 }
 
+// With one slot and one coil at a time, the two skaters slow each other.
+const slowed_pair = """
+  pond 5 6 supply 1 slots 1
+  route line 2
+    at 0 1 1
+    at 1 3 1
+  skater Ada green line
+  skater Ben blue line shift 0 4
+  """
+
+test "the film plays in real time, so ticks that run long take more frames" {
+  planned = show_of(slowed_pair)
+  slots = referee.slots_of(slowed_pair, planned).size
+  expect slots > planned.clocks.size and movie_of(planned).frames.size == slots.ceil_div(2)
+}
+
 test "skaters and their tracks are where the referee has them, with no seam in the loop" {
-  text = trio_with(each(1, 3))
+  text = each(trio_with(1), trio_with(3), slowed_pair)
   planned = show_of(text)
   (movie, exposures) = (movie_of(planned), exposures_of(text, planned))
   var first_tracks = 0
   for frame, exposure in exposures {
-    for index, color in [Color.green, Color.blue, Color.pink] {
+    for index, color in [Color.green, Color.blue, Color.pink][..exposure.places.size] {
       (x, y) = pixel_at(exposure.places[index])
       (coat_x, coat_y) = center_of(color, movie.frames[frame], movie.width)
+
+      // The coat's middle is about 16 pixels above the skates.
       expect (coat_x - x).abs() <= 2 and (coat_y + 16 - y).abs() <= 2
 
       earlier = pixel_at(exposures[(frame - 30).floor_mod(exposures.size)].places[index])
