@@ -10,17 +10,16 @@ import ./coloring
 import ./dance { Dance }
 import ./geometry { Length, Point, unit }
 import ./ice { Ice, Magnet, Skater }
+import ./lag { Lag, leash }
 import ./lights
 import ./pond { Reach, pulse_in, tick_ms }
-import ./route { Time, seconds_text }
+import ./route { Time }
 import ./steering { Tactic }
+import ./trouble { Trouble }
 import ./zones { Area, Zones }
 
 // The clock only moves on to a time whose marks are all this near to the skaters' resting places.
 const max_lag = 3 * unit / 10
-
-// How far a skater may ever be from its mark. It starts on a coil, which can be 0.71 away.
-const leash = 3 * unit / 4
 
 // A skater that's headed this near to its mark is left to coast.
 const dancing_tolerance = unit / 10
@@ -41,22 +40,6 @@ pub data Tick {
   choices: List<Coil?>,  // The coil that's meant for each skater.
   pulses: List<Pulse>,
   clock: Time,  // The dance's time when the tick ends.
-}
-
-// Why a dance can't be skated.
-pub data Trouble { time: Time, cause: Cause }
-pub type Cause = collision(Text, Text) | too_close(Text, Text) | off_pond(Text) | too_abrupt(Text)
-
-pub fn Trouble.message(self) -> Text {
-  what = match @cause {
-    :collision(name, other) => "{name} and {other} would bump into each other"
-    :too_close(name, other) =>
-      "{name} is too close to {other} for any coil to pull just one of them"
-    :off_pond(name) => "{name}'s route curves off the pond"
-    :too_abrupt(name) => "{name}'s route moves too abruptly to follow"
-  }
-
-  "at {seconds_text(@time)}, {what}"
 }
 
 // Calls visit with each tick, until every skater has finished and is at rest on its home coil.
@@ -216,18 +199,7 @@ fn Conductor.wait(edit self) {
   @ticks_waited += 1
   if @ticks_waited <= patience { return }
 
-  (index, goal) = @slowest()
-  fail @trouble_for(index, goal)
-}
-
-// Returns the skater that's furthest from where the dance next needs it, and that place.
-fn Conductor.slowest(self) -> (Int, Point) {
-  is_dancing = @clock < @dance.length
-  goals = if is_dancing { @dance.dancers.map(dancer => dancer.mark(@clock + 1)) } else { @aims }
-  lags =
-    List.filled_by(goals.size, index => @ice.skaters[index].rest.squared_distance(goals[index]))
-  index = lags.find_max_by(lag => lag) else panic("only a skater can hold up the dance")
-  (index, goals[index])
+  fail Trouble.of_lag(Lag.worst(@dance, @ice.skaters, @aims, @clock), @dance, @clock)
 }
 
 // Midway between two coils of the pond's edge, either would pull a skater too far sideways. Returns
@@ -237,8 +209,8 @@ fn Conductor.is_stuck_at_edge(self) -> Bool {
     return false
   }
 
-  (index, goal) = @slowest()
-  @trouble_for(index, goal).cause is :off_pond(_)
+  Lag { goal, obstacle, .. } = Lag.worst(@dance, @ice.skaters, @aims, @clock)
+  obstacle is :edge
     and goal.is_within(max_curve, @dance.pond.nearest_to(goal))
     and @plan_tick(dancing_tolerance, :plain).choices.all(choice => choice is none)
 }
@@ -330,7 +302,7 @@ fn Conductor.plan_tick(self, tolerance: Length, tactic: Tactic) -> Tick {
   pond = @dance.pond
   areas = @ice.skaters.map(skater => Area.swept_by(skater))
   if zones.close_pair(areas, figure_width) is some((first, second)) {
-    fail Trouble { time: @clock, cause: :collision(@name(first), @name(second)) }
+    fail Trouble.of_collision(first, second, @dance, @clock)
   }
 
   Zones { guarded, contested } = Zones.of(areas, pond.reach)
@@ -409,37 +381,8 @@ fn Conductor.check_leash(self) {
   claim succeeds == every i, skater in @ice.skaters { skater.position.is_within(leash, @aims[i]) }
 
   for index, skater in @ice.skaters {
-    if not skater.position.is_within(leash, @aims[index]) { fail @trouble_for(index, @aims[index]) }
+    if skater.position.is_within(leash, @aims[index]) { continue }
+    lag = Lag.of(index, @aims[index], @dance.pond, @ice.skaters, @aims)
+    fail Trouble.of_lag(lag, @dance, @clock)
   }
 }
-
-// Works out why a skater can't get to its goal. The way there has three parts, and the longest gets
-// the blame: to its aim as far as the pond goes, out from the pond, and from that aim to the goal.
-fn Conductor.trouble_for(self, index: Int, goal: Point) -> Trouble {
-  name = @name(index)
-  Skater { position, rest } = @ice.skaters[index]
-  aim = @aims[index]
-  aim_on_pond = @dance.pond.nearest_to(aim)
-  held_back = rest.squared_distance(aim_on_pond)
-  outside = aim_on_pond.squared_distance(aim)
-  leap = aim.squared_distance(goal)
-
-  neighbor = List
-    .filled_by(@aims.size, other => other)
-    .filter(other => other != index)
-    .min_by(other => @ice.skaters[other].position.squared_distance(position))
-
-  cause: Cause = if held_back > max(outside, leap)
-      and neighbor is some(other)
-      and @ice.skaters[other].position.is_within(2 * @dance.pond.reach + leash, position) {
-    :too_close(name, @name(other))
-  } else if outside > leap {
-    :off_pond(name)
-  } else {
-    :too_abrupt(name)
-  }
-
-  Trouble { time: @clock, cause }
-}
-
-fn Conductor.name(self, index: Int) -> Text { @dance.dancers[index].name }

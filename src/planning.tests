@@ -1,8 +1,8 @@
 // Plans a dance from its text, for the tests of every module.
-import ./conductor { Trouble }
 import ./dance_file
 import ./referee
 import ./show { Show }
+import ./trouble { Trouble }
 
 pub fn show_of(text: Str) -> Show { Show.plan(dance_file.parse(text)) }
 
