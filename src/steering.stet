@@ -4,18 +4,12 @@ import ./geometry { Length, Lines, Point }
 import ./ice { Magnet, Skater }
 import ./pond { Pond }
 
-pub type Tactic =
-  // It takes a tug to land at once, though the coil may fire late in the tick.
-  | plain
-  // It judges a coil by the worse of that, and of its tug once the skater has glided to rest.
-  | wary
-  // If the aim is off the pond, it takes the coil that's nearest to it, even to miss by more. That
-  // pulls the skater sideways but nearer to the edge, and plain steering then pulls it back.
-  | tacking
+// A way to measure how far a coil would miss a skater's aim.
+pub type Tactic = plain | wary | tacking
 
-// Returns the coil that brings the skater's resting place nearest to its aim, or none if it does
-// best to coast. What one tug misses is left in the resting place, for the next to make up. A miss
-// that's within the tolerance isn't worth a pulse, which could slow everyone.
+// Returns the coil that misses the skater's aim by least, as the tactic measures it, or none if the
+// skater is to coast. A miss that's within the tolerance isn't worth a pulse, which could slow
+// everyone.
 pub fn best_coil(
   skater: Skater,
   aim: Point,
@@ -23,7 +17,7 @@ pub fn best_coil(
   pond: Pond,
   magnet: Magnet,
   contested: CoilSet,
-  tactic: Tactic = :plain,
+  tactic: Tactic,
 ) -> Coil? {
   // It never picks a coil that could reach two skaters, or one that the pond doesn't have.
   claim if result is some(coil) {
@@ -36,25 +30,48 @@ pub fn best_coil(
   Skater { position, rest } = skater
   if rest.is_within(tolerance, aim) { return none }
 
+  coasting = rest.squared_distance(aim)
+  match tactic {
+    :wary => least_miss(position, pond, magnet, contested, coasting, (coil, tug) => {
+      // The tug may land at once, or not until the skater has glided to rest. The worse one counts.
+      late_tug = try magnet.tug(rest, coil)
+      max(miss_after(tug, rest, aim), miss_after(late_tug, rest, aim))
+    })
+    :tacking if not pond.holds(aim) =>
+      // It takes the coil that's nearest to the aim, even if coasting would end nearer.
+      least_miss(position, pond, magnet, contested, Int.max_value(), (coil, _) => {
+        Point.of_coil(coil).squared_distance(aim)
+      })
+    :plain | :tacking => least_miss(position, pond, magnet, contested, coasting, (_, tug) => {
+      // The tug is taken to land at once. What it misses is left for the next one to make up.
+      miss_after(tug, rest, aim)
+    })
+  }
+}
+
+fn miss_after(tug: Point, rest: Point, aim: Point) -> Int { rest.plus(tug).squared_distance(aim) }
+
+// Tries each coil that can pull a skater at `position` and nobody else, and returns the first with
+// the least miss, if that's under `to_beat`. `miss_of` is given a coil and its tug, and returns
+// none to rule that coil out.
+inline fn least_miss(
+  position: Point,
+  pond: Pond,
+  magnet: Magnet,
+  contested: CoilSet,
+  to_beat: Int,
+  miss_of: fn(Coil, Point) -> Int?,
+) -> Coil? {
   rows = Lines.near(position.y, position.y, magnet.reach)
   columns = Lines.near(position.x, position.x, magnet.reach)
-  is_tacking = tactic is :tacking and not pond.holds(aim)
-  var best: Coil? = none
-  var least_miss = if is_tacking { Int.max_value() } else { rest.squared_distance(aim) }
+  var best: Coil? = none, least = to_beat
   for row in rows.first..min(rows.end, pond.rows) {
     for column in columns.first..min(columns.end, pond.columns) {
       coil = Coil { column, row }
       if contested.has(coil) { continue }
       tug = magnet.tug(position, coil) else continue
-      var miss = rest.plus(tug).squared_distance(aim)
-      if is_tacking {
-        miss = Point.of_coil(coil).squared_distance(aim)
-      } else if tactic is :wary {
-        late_tug = magnet.tug(rest, coil) else continue
-        miss = max(miss, rest.plus(late_tug).squared_distance(aim))
-      }
-
-      if miss < least_miss { (best, least_miss) = (coil, miss) }
+      miss = miss_of(coil, tug) else continue
+      if miss < least { (best, least) = (coil, miss) }
     }
   }
 
