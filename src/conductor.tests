@@ -1,3 +1,4 @@
+import ./coils { Coil }
 import ./dance_file
 import ./planning { expect_skated, trouble_of }
 

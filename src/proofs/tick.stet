@@ -1,7 +1,7 @@
 // Why a planned tick is safe to play. The plan only powers a skater's own coil within reach of
 // where it can get to, so it gets at most one tug, so it stays in its area. The last part is by
 // induction on slots.
-part of conductor
+part of tick
 
 spec fn Tick.is_safe_for(self, ice: Ice) -> Bool {
   @areas.size == ice.skaters.size
