@@ -1,4 +1,4 @@
-// Runs a dance from start to finish. It keeps the clock, and tells each tick where to steer.
+// Runs a dance from start to finish. It keeps the clock, and cues each tick for tick.stet to play.
 //
 // There's one clock for all the skaters, and it falls behind real time in two ways. A tick runs
 // long when its pulses outnumber the slots, and the clock waits when any skater lags behind its
@@ -9,24 +9,16 @@ import ./ice { Ice, Skater }
 import ./lag { Lag, leash }
 import ./pond { tick_ms }
 import ./route { Time }
-import ./steering { Tactic }
-import ./tick { Cue, Tick, plan_tick, play_tick }
+import ./steering { dancing_tolerance }
+import ./tactics { Waits }
+import ./tick { Cue, Tick, play_tick }
 import ./trouble { Trouble }
 
 // The clock only moves on to a time whose marks are all this near to the skaters' resting places.
 const max_lag = 3 * unit / 10
 
-// A skater that's headed this near to its mark is left to coast.
-const dancing_tolerance = unit / 10
-
-// A route may curve 0.2 off the pond, and its marks may be rounded by 0.002.
-const max_curve = unit / 5 + unit / 500
-
-// If the clock stands still for this many ticks, waiting longer won't help.
+// If the clock stands still or settling goes on for this many ticks, waiting longer won't help.
 const patience = 500
-
-// Settling seldom takes this many ticks, unless a skater is being thrown back and forth.
-const usual_settling = 100
 
 // Calls visit with each tick, until every skater has finished and is at rest on its home coil.
 pub fn perform(dance: Dance, visit: fn(Tick)) {
@@ -46,7 +38,7 @@ type Conductor {
   ice: Ice,
   aims: List<Point>,
   clock: Time = 0,
-  ticks_waited: Int = 0,
+  waits: Waits = Waits {},
 }
   claim @ice.magnet.reach == @dance.pond.reach
   claim @ice.skaters.size == @dance.dancers.size == @aims.size == @at_home.size
@@ -90,7 +82,8 @@ fn Conductor.next_tick(edit self) -> Tick? {
 
   // Partners keep their relative timing, since everyone is near their mark for the same moment.
   claim before play_tick(_, dance, cue) {
-    if old @clock < dance.length { are_marks(cue.aims, dance, cue.clock) }
+    identical(dance, old @dance)
+      and if old @clock < dance.length { are_marks(cue.aims, dance, cue.clock) }
   }
 
   claim if succeeds and old @clock < @dance.length {
@@ -109,17 +102,14 @@ fn Conductor.next_tick(edit self) -> Tick? {
   } else {
     if @ice.skaters == @at_home { return none }
     @aims = @at_home.map(skater => skater.position)
-    @wait()
+    @waits.settling_ticks += 1
   }
 
-  // Lights can put off every tug until it overshoots. Without them, the first is always on time.
-  is_overdue = @ticks_waited > usual_settling and not @dance.lights.is_empty()
-  tactic: Tactic = if is_dancing {
-    if @is_stuck_at_edge() { :tacking } else { :plain }
-  } else {
-    if is_overdue { :wary } else { :plain }
+  if max(@waits.stalled_ticks, @waits.settling_ticks) > patience {
+    fail Trouble.of_lag(Lag.worst(@dance, @ice.skaters, @aims, @clock), @dance, @clock)
   }
 
+  tactic = tactics.choose(@dance, @ice, @aims, @clock, @waits)
   tolerance = if is_dancing { dancing_tolerance } else { 0 }
   tick = play_tick(edit @ice, @dance, Cue { clock: @clock, aims: @aims, tolerance, tactic })
   if is_dancing { @check_leash() }
@@ -129,13 +119,7 @@ fn Conductor.next_tick(edit self) -> Tick? {
 // Moves the clock on by a whole tick if everyone can keep up, and otherwise by less or not at all.
 fn Conductor.advance_clock(edit self) {
   require @clock < @dance.length
-  claim identical(self, Conductor {
-    ..old self,
-    aims: @aims,
-    clock: @clock,
-    ticks_waited: @ticks_waited,
-  })
-
+  claim identical(self, Conductor { ..old self, aims: @aims, clock: @clock, waits: @waits })
   claim old @clock <= @clock <= old @clock + tick_ms
   claim @aims_at_marks()
 
@@ -149,14 +133,14 @@ fn Conductor.advance_clock(edit self) {
     if @marks_in_range(@clock + stride) is some(marks) and not @would_cut_a_corner(stride) {
       @aims = marks
       @clock += stride
-      @ticks_waited = 0
+      @waits.stalled_ticks = 0
       return
     }
 
     stride /= 2
   }
 
-  @wait()
+  @waits.stalled_ticks += 1
 }
 
 fn Conductor.marks_in_range(self, time: Time) -> List<Point>? {
@@ -186,27 +170,6 @@ fn Conductor.would_cut_a_corner(self, stride: Int) -> Bool {
   }
 
   false
-}
-
-fn Conductor.wait(edit self) {
-  @ticks_waited += 1
-  if @ticks_waited <= patience { return }
-
-  fail Trouble.of_lag(Lag.worst(@dance, @ice.skaters, @aims, @clock), @dance, @clock)
-}
-
-// Midway between two coils of the pond's edge, either would pull a skater too far sideways. Returns
-// whether plain steering would leave the clock waiting for ever there, on a curve that's allowed.
-fn Conductor.is_stuck_at_edge(self) -> Bool {
-  if @ticks_waited == 0 or @ice.skaters.any(skater => skater.position != skater.rest) {
-    return false
-  }
-
-  Lag { goal, obstacle, .. } = Lag.worst(@dance, @ice.skaters, @aims, @clock)
-  cue = Cue { clock: @clock, aims: @aims, tolerance: dancing_tolerance, tactic: :plain }
-  obstacle is :edge
-    and goal.is_within(max_curve, @dance.pond.nearest_to(goal))
-    and plan_tick(@ice, @dance, cue).choices.all(choice => choice is none)
 }
 
 fn Conductor.check_leash(self) {

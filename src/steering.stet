@@ -1,10 +1,13 @@
 // Chooses the coil that pulls one skater in the coming tick.
 import ./coils { Coil, CoilSet }
-import ./geometry { Length, Lines, Point }
+import ./geometry { Length, Lines, Point, unit }
 import ./ice { Magnet, Skater }
 import ./pond { Pond }
 
-// A way to measure how far a coil would miss a skater's aim.
+// Until the dance is over, a skater that's headed this near to its mark is left to coast.
+pub const dancing_tolerance = unit / 10
+
+// A way to measure how far a coil would miss a skater's aim. tactics.stet says when each applies.
 pub type Tactic = plain | wary | tacking
 
 // Returns the coil that misses the skater's aim by least, as the tactic measures it, or none if the
@@ -32,20 +35,20 @@ pub fn best_coil(
 
   coasting = rest.squared_distance(aim)
   match tactic {
+    :plain => least_miss(position, pond, magnet, contested, coasting, (_, tug) => {
+      // The tug is taken to land at once. What it misses is left for the next one to make up.
+      miss_after(tug, rest, aim)
+    })
     :wary => least_miss(position, pond, magnet, contested, coasting, (coil, tug) => {
       // The tug may land at once, or not until the skater has glided to rest. The worse one counts.
       late_tug = try magnet.tug(rest, coil)
       max(miss_after(tug, rest, aim), miss_after(late_tug, rest, aim))
     })
-    :tacking if not pond.holds(aim) =>
+    :tacking =>
       // It takes the coil that's nearest to the aim, even if coasting would end nearer.
       least_miss(position, pond, magnet, contested, Int.max_value(), (coil, _) => {
         Point.of_coil(coil).squared_distance(aim)
       })
-    :plain | :tacking => least_miss(position, pond, magnet, contested, coasting, (_, tug) => {
-      // The tug is taken to land at once. What it misses is left for the next one to make up.
-      miss_after(tug, rest, aim)
-    })
   }
 }
 

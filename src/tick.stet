@@ -11,6 +11,7 @@ import ./lights
 import ./pond { Reach, pulse_in }
 import ./route { Time }
 import ./steering { Tactic }
+import ./tactics
 import ./trouble { Trouble }
 import ./zones { Area, Zones }
 
@@ -86,7 +87,7 @@ pub fn play_tick(edit ice: Ice, dance: Dance, cue: Cue) -> Tick {
   tick
 }
 
-pub fn plan_tick(ice: Ice, dance: Dance, cue: Cue) -> Tick {
+fn plan_tick(ice: Ice, dance: Dance, cue: Cue) -> Tick {
   proved require is_ready(ice, dance, cue)
   claim if succeeds {
     every pulse in result.pulses { pulse.coil_count() <= dance.pond.supply }
@@ -106,7 +107,7 @@ pub fn plan_tick(ice: Ice, dance: Dance, cue: Cue) -> Tick {
         dance.pond,
         ice.magnet,
         contested,
-        cue.tactic,
+        tactics.for_skater(cue.tactic, cue.aims[i], dance.pond),
       )
     }
   }
@@ -126,7 +127,8 @@ pub fn plan_tick(ice: Ice, dance: Dance, cue: Cue) -> Tick {
   Zones { guarded, contested } = Zones.of(areas, pond.reach)
   choices = List.filled_by(areas.size, index => {
     (skater, aim) = (ice.skaters[index], cue.aims[index])
-    steering.best_coil(skater, aim, cue.tolerance, pond, ice.magnet, contested, cue.tactic)
+    tactic = tactics.for_skater(cue.tactic, aim, pond)
+    steering.best_coil(skater, aim, cue.tolerance, pond, ice.magnet, contested, tactic)
   })
 
   prove every i, choice in choices {
