@@ -14,8 +14,9 @@ const route_margin = 5 * unit / 4
 const home_margin = unit / 4
 
 // Marks are rounded, so two can be a hair closer than they're written. This much is added to their
-// distance before it's judged. It's about half of the 0.001 in which lengths are written.
-pub const allowance = unit / 2048
+// distance before it's judged or cut to tenths. It's about half of the 0.001 in which lengths are
+// written.
+const allowance = unit / 2048
 
 // The square of the distance between two skaters' marks.
 pub spec fn squared_gap(a: Dancer, b: Dancer, time: Int) -> Int {
@@ -58,6 +59,15 @@ pub fn Band.far_apart(pond: Pond) -> Band {
   needed = pond.reach + home_margin + 3 * unit / 2
   Band { low: needed * needed, high: Int.max_value() }
 }
+
+// Returns the distances at which they're tight, and tenths_apart gives at least this many.
+pub fn Band.tight_down_to(tenths: Int, pond: Pond) -> Band {
+  low = if tenths == 0 { 0 } else { (tenths * unit - 10 * allowance).pow(2).ceil_div(100) }
+  Band { low, high: Band.roomy(pond).low }
+}
+
+// Returns a distance, cut to tenths of a coil, from its square.
+pub fn tenths_apart(squared: Int) -> Int { ((100 * squared).isqrt() + 10 * allowance) / unit }
 
 pub fn Band.holds(self, squared: Int) -> Bool { @low <= squared < @high }
 

@@ -1,8 +1,7 @@
 // Finds everywhere that a dance is tight, for `pond check`.
 import ./dance { Dance }
-import ./geometry { unit }
 import ./route { seconds_text }
-import ./spacing { Band, allowance }
+import ./spacing { Band }
 
 pub type Survey { dance: read Dance, tight_starts: List<Pair> = [], stretches: List<Stretch> = [] }
 
@@ -48,20 +47,12 @@ fn Survey.stretch_from(self, pair: Pair, first: Int) -> Stretch {
   while time < @dance.length {
     squared = a.mark(time).squared_distance(b.mark(time))
     if roomy.holds(squared) { break }
-    tenths = tenths_apart(squared)
-    no_nearer = Band { low: least_squared(tenths), high: roomy.low }
+    tenths = spacing.tenths_apart(squared)
+    no_nearer = Band.tight_down_to(tenths, @dance.pond)
     time = spacing.first_outside(a, b, no_nearer, time, @dance.length, edit work) else @dance.length
   }
 
   Stretch { pair, first, last: time - 1, tenths }
-}
-
-// Returns a distance, cut to tenths of a coil, from its square.
-fn tenths_apart(squared: Int) -> Int { ((100 * squared).isqrt() + 10 * allowance) / unit }
-
-// Returns the least square for which tenths_apart gives this many.
-fn least_squared(tenths: Int) -> Int {
-  if tenths == 0 { 0 } else { (tenths * unit - 10 * allowance).pow(2).ceil_div(100) }
 }
 
 pub fn Survey.is_clear(self) -> Bool { @tight_starts.is_empty() and @stretches.is_empty() }
