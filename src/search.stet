@@ -223,10 +223,9 @@ fn Search.clashes(edit self, turn: Int, at: Int, rank: Int) -> Bool {
   lead = change_of(rank) - change_of(@ranks[earlier])
   if link.is_tight_by_lead.get(lead) is some(is_tight) { return is_tight }
   culprit = link.pairs.find_where(((i, j)) => {
-    var looks = 0
-    is_tight = spacing.ever_tight(mine[i], theirs[j], @pond, edit looks)
-    @work.add(1 + look_work * looks)
-    is_tight
+    scan = spacing.first_tight(mine[i], theirs[j], @pond)
+    @work.add(1 + look_work * scan.looks)
+    scan.found is not none
   })
 
   // A pair that's tight at one lead is the likeliest to be at the next, so it goes first.

@@ -39,10 +39,11 @@ pub fn start_tight(home: Coil, other: Coil, pond: Pond) -> Bool {
   Point.of_coil(home).is_within(pond.reach + home_margin, Point.of_coil(other))
 }
 
-pub fn ever_tight(a: Dancer, b: Dancer, pond: Pond, edit work: Int) -> Bool {
-  claim result == any time in 0..max_time { are_tight(a, b, pond, time) }
+// Scans for the first time at which two skaters are tight.
+pub fn first_tight(a: Dancer, b: Dancer, pond: Pond) -> Scan {
+  claim (result.found is not none) == any time in 0..max_time { are_tight(a, b, pond, time) }
 
-  first_outside(a, b, Band.roomy(pond), 0, max_time, edit work) is not none
+  first_outside(a, b, Band.roomy(pond), 0, max_time)
 }
 
 // Squared distances, from low up to but not including high.
@@ -123,25 +124,21 @@ pub fn always_inside(a: Dancer, b: Dancer, band: Band) -> Bool {
   band.covers(across, down)
 }
 
-// Returns the first time in from..end at which the skaters' distance is outside the band. It adds
-// one to `work` for each stride that it tries.
-pub fn first_outside(
-  a: Dancer,
-  b: Dancer,
-  band: Band,
-  from: Int,
-  end: Int,
-  edit work: Int,
-) -> Int? {
-  require from >= 0
-  claim every time in from..(result else end) { band.holds_at(a, b, time) }
-  claim if result is some(time) { from <= time < end and not band.holds_at(a, b, time) }
+// The time that a scan found, and how many strides it tried. The search counts those looks as its
+// work, so a change in their number changes which dances it gives up on.
+pub data Scan { found: Int?, looks: Int }
 
-  if always_inside(a, b, band) { return none }
+// Scans for the first time in from..end at which the skaters' distance is outside the band.
+pub fn first_outside(a: Dancer, b: Dancer, band: Band, from: Int, end: Int) -> Scan {
+  require from >= 0
+  claim every time in from..(result.found else end) { band.holds_at(a, b, time) }
+  claim if result.found is some(time) { from <= time < end and not band.holds_at(a, b, time) }
+
+  if always_inside(a, b, band) { return Scan { found: none, looks: 0 } }
 
   repeat = period(a, b)
   stop = min(end, from + repeat)
-  var time = from, reading = odometers(a, b, from), stride = 1
+  var time = from, reading = odometers(a, b, from), stride = 1, looks = 0
   var next_legs = from  // Until then, they can't have got into formation.
   while time < stop {
     invariant time >= from and stride >= 1 and reading == readings(a, b, time)
@@ -149,14 +146,14 @@ pub fn first_outside(
     // No millisecond that was skipped is outside the band.
     invariant every earlier in from..time { band.holds_at(a, b, earlier) }
 
-    work += 1
+    looks += 1
     (mine, theirs) = (a.mark(time), b.mark(time))
-    if not band.holds(mine.squared_distance(theirs)) { return time }
+    if not band.holds(mine.squared_distance(theirs)) { return Scan { found: time, looks } }
 
     apart = mine.minus(theirs)
     var drift = odometers(a, b, time + stride) - reading
     while stride > 1 and not stays_inside(apart, drift, band) {
-      work += 1
+      looks += 1
       stride /= 2
       drift = odometers(a, b, time + stride) - reading
     }
@@ -195,7 +192,7 @@ pub fn first_outside(
     if stop < end { one_period_is_enough(a, b, band, from, repeat, later) }
   }
 
-  none
+  Scan { found: none, looks }
 }
 
 // When two skaters will both have finished their present legs. They're in formation if those begin

@@ -32,37 +32,26 @@ fn expect_same_as_looking(a: Dancer, b: Dancer, dance: Dance, edit rng: random.R
 
   for band in bands {
     from = rng.below(2) * rng.below(length)
-    var work = 0
     expected = distances[from..].find_where(squared => not band.holds(squared))
-    expect first_outside(a, b, band, from, length, edit work) == expected.map(at => from + at)
+    expect first_outside(a, b, band, from, length).found == expected.map(at => from + at)
   }
 }
 
-fn first_tight(text: Str, edit work: Int) -> Int? {
+fn scan_of(text: Str) -> Scan {
   dance = dance_file.parse("pond 64 64 supply 1\n{text}")
-  first_outside(
-    dance.dancers[0],
-    dance.dancers[1],
-    Band.roomy(dance.pond),
-    0,
-    dance.length,
-    edit work,
-  )
+  first_outside(dance.dancers[0], dance.dancers[1], Band.roomy(dance.pond), 0, dance.length)
 }
 
 test "one tight millisecond in a whole day is found, in a few looks" {
   dart = "route r 86400\nat 0 1 1\nat 70000 1 1\nat 70000.001 60 60\nat 70000.002 1 1\n"
-  var work = 0
-  expect first_tight("{dart}route s 86400\nat 0 60 61\nskater A red r\nskater B red s", edit work)
-    == 70_000_001
-  expect work < 1000
+  scan = scan_of("{dart}route s 86400\nat 0 60 61\nskater A red r\nskater B red s")
+  expect scan.found == 70_000_001 and scan.looks < 1000
 }
 
 test "exactly reach + 1.25 apart isn't tight" {
   pair = "route r 1\nat 0 1.1 1\nat 0.5 9 4\nskater A red r\nskater B red r shift"
-  var work = 0
-  expect first_tight("{pair} 2.75 0", edit work) is none
-  expect first_tight("{pair} 2.749 0", edit work) == 0
+  expect scan_of("{pair} 2.75 0").found is none
+  expect scan_of("{pair} 2.749 0").found == 0
 }
 
 test "starting tight goes by the coils, and exactly reach + 0.25 apart isn't" {
@@ -75,9 +64,8 @@ test "starting tight goes by the coils, and exactly reach + 0.25 apart isn't" {
 
 test "partners in step take one look, and those a millisecond out of step don't" {
   pair = "route r 600\nat 0 1 1\nat 300 50 1\nskater A red r\nskater B red r ahead"
-  var work = 0
-  expect first_tight("{pair} 600 shift 2.75 0", edit work) is none and work == 1
-  expect first_tight("{pair} 600.001 shift 2.75 0", edit work) is some(time) and time >= 300_000
+  expect scan_of("{pair} 600 shift 2.75 0") == Scan { found: none, looks: 1 }
+  expect scan_of("{pair} 600.001 shift 2.75 0").found is some(time) and time >= 300_000
 }
 
 // Two skaters follow one path in step, each on a route of its own. B's is written from another
@@ -115,9 +103,8 @@ test "a pair in formation takes about one look for each leg, with however little
   (x, y) = (1800 + rng.below(1900), (1800 + rng.below(1900)) * [1, -1][rng.below(2)])
   reach = max((x * x + y * y).isqrt() - 1250 - [0, 1, rng.below(100)][rng.below(3)], 1250)
   (dance, legs) = formation(x, y, reach, 60_000, edit rng)
-  var work = 0
-  expect not ever_tight(dance.dancers[0], dance.dancers[1], dance.pond, edit work)
-  expect work <= 2 * (legs + 1)
+  scan = first_tight(dance.dancers[0], dance.dancers[1], dance.pond)
+  expect scan.found is none and scan.looks <= 2 * (legs + 1)
 }
 
 test "skipping legs in formation finds the same time as looking at every millisecond" (seed: u64) {
@@ -132,7 +119,6 @@ test "skipping legs in formation finds the same time as looking at every millise
 test "a pair that breaks formation for one leg is tight on that leg" {
   first = "route a 40\nat 0 1 1\nat 10 9 1\nat 11 9 1\nat 20 9 9\nat 21 9 9\nat 30 1 9\n"
   second = "route b 40\nat 0 4 1\nat 10 12 1\nat 11 12 1\nat 20 11.7 9\nat 21 11.7 9\nat 30 4 9\n"
-  var work = 0
-  found = first_tight("{first}{second}skater A red a\nskater B red b", edit work)
+  found = scan_of("{first}{second}skater A red a\nskater B red b").found
   expect found is some(time) and 17_000 < time < 18_000
 }

@@ -30,9 +30,9 @@ fn Survey.add_pair(edit self, pair: Pair) {
   pond = @dance.pond
   if spacing.start_tight(a.home(pond), b.home(pond), pond) { @tight_starts.push(pair) }
 
-  var from = 0, work = 0
+  var from = 0
   roomy = Band.roomy(pond)
-  while spacing.first_outside(a, b, roomy, from, @dance.length, edit work) is some(first) {
+  while spacing.first_outside(a, b, roomy, from, @dance.length).found is some(first) {
     stretch = @stretch_from(pair, first)
     @stretches.push(stretch)
     from = stretch.last + 1
@@ -43,13 +43,13 @@ fn Survey.add_pair(edit self, pair: Pair) {
 fn Survey.stretch_from(self, pair: Pair, first: Int) -> Stretch {
   (a, b) = (@dance.dancers[pair.a], @dance.dancers[pair.b])
   roomy = Band.roomy(@dance.pond)
-  var time = first, tenths = 0, work = 0
+  var time = first, tenths = 0
   while time < @dance.length {
     squared = a.mark(time).squared_distance(b.mark(time))
     if roomy.holds(squared) { break }
     tenths = spacing.tenths_apart(squared)
     no_nearer = Band.tight_down_to(tenths, @dance.pond)
-    time = spacing.first_outside(a, b, no_nearer, time, @dance.length, edit work) else @dance.length
+    time = spacing.first_outside(a, b, no_nearer, time, @dance.length).found else @dance.length
   }
 
   Stretch { pair, first, last: time - 1, tenths }

@@ -66,7 +66,6 @@ fn confirm_room(dance: Dance) -> Bool {
   claim if result { has_room(dance) }
 
   Dance { pond, dancers, .. } = dance
-  var work = 0
   for i, a in dancers {
     for j in 0..i {
       invariant every k in 0..j { pair_has_room(a, dancers[k], dance) }
@@ -74,7 +73,7 @@ fn confirm_room(dance: Dance) -> Bool {
       b = dancers[j]
       if a.party is none and b.party is none { continue }
       if spacing.start_tight(a.home(pond), b.home(pond), pond) { return false }
-      if a.party != b.party and spacing.ever_tight(a, b, pond, edit work) { return false }
+      if a.party != b.party and spacing.first_tight(a, b, pond).found is not none { return false }
     }
   }
 
