@@ -13,7 +13,7 @@ pub type Tactic = plain | wary | tacking
 // Returns the coil that misses the skater's aim by least, as the tactic measures it, or none if the
 // skater is to coast. A miss that's within the tolerance isn't worth a pulse, which could slow
 // everyone.
-pub fn best_coil(
+pub inline fn best_coil(
   skater: Skater,
   aim: Point,
   tolerance: Length,
