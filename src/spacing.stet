@@ -1,6 +1,5 @@
 // How near two skaters come to each other. The answers are those of looking at every millisecond,
-// but it skips the times at which the skaters can't have gone far enough to matter, and the legs
-// that they skate in formation.
+// but first_outside skips the times that can't matter.
 part proofs/spacing
 
 import ./coils { Coil, max_side }
@@ -95,6 +94,50 @@ fn Span.least(self) -> Int { max(max(@low, -@high), 0) }
 
 fn Span.most(self) -> Int { max(-@low, @high) }
 
+// The time that a scan found, and how many strides it tried. The search counts those looks as its
+// work, so a change in their number changes which dances it gives up on.
+pub data Scan { found: Int?, looks: Int }
+
+// Scans for the first time in from..end at which the skaters' distance is outside the band. It has
+// four shortcuts, which follow in this order:
+// - Boxes: it doesn't look at all if their routes' boxes keep them in the band.
+// - Periods: it stops once their offset can only repeat.
+// - Strides: after a look, it skips a time in which they can't go far enough to leave the band.
+// - Formations: after a look, it skips the rest of a leg that they skate alike.
+pub fn first_outside(a: Dancer, b: Dancer, band: Band, from: Int, end: Int) -> Scan {
+  require from >= 0
+  claim every time in from..(result.found else end) { band.holds_at(a, b, time) }
+  claim if result.found is some(time) { from <= time < end and not band.holds_at(a, b, time) }
+
+  if always_inside(a, b, band) { return Scan { found: none, looks: 0 } }
+
+  repeat = period(a, b)
+  stop = min(end, from + repeat)
+  var walk = Walk.new(a, b, from), formations = Formations { legs_end: from }, looks = 0
+  while walk.time < stop {
+    invariant walk.time >= from and walk.follows(a, b)
+
+    // No millisecond that was skipped is outside the band.
+    invariant every earlier in from..walk.time { band.holds_at(a, b, earlier) }
+
+    looks += 1
+    time = walk.time
+    (mine, theirs) = (a.mark(time), b.mark(time))
+    if not band.holds(mine.squared_distance(theirs)) { return Scan { found: time, looks } }
+
+    walk.take_stride(a, b, band, mine.minus(theirs), edit looks)
+    walk.skip_to(a, b, formations.last_until(a, b, band, time))
+  }
+
+  prove every later in from..end { band.holds_at(a, b, later) } by {
+    if stop < end { one_period_is_enough(a, b, band, from, repeat, later) }
+  }
+
+  Scan { found: none, looks }
+}
+
+// ---- Boxes ----
+
 // Returns whether the routes' boxes alone keep two skaters in the band, whatever their timing.
 pub fn always_inside(a: Dancer, b: Dancer, band: Band) -> Bool {
   claim if result {
@@ -124,91 +167,109 @@ pub fn always_inside(a: Dancer, b: Dancer, band: Band) -> Bool {
   band.covers(across, down)
 }
 
-// The time that a scan found, and how many strides it tried. The search counts those looks as its
-// work, so a change in their number changes which dances it gives up on.
-pub data Scan { found: Int?, looks: Int }
+// ---- Periods ----
 
-// Scans for the first time in from..end at which the skaters' distance is outside the band.
-pub fn first_outside(a: Dancer, b: Dancer, band: Band, from: Int, end: Int) -> Scan {
-  require from >= 0
-  claim every time in from..(result.found else end) { band.holds_at(a, b, time) }
-  claim if result.found is some(time) { from <= time < end and not band.holds_at(a, b, time) }
+// Returns a time after which the offset between two skaters only repeats.
+fn period(a: Dancer, b: Dancer) -> Int {
+  claim is_period(a, b, result)
 
-  if always_inside(a, b, band) { return Scan { found: none, looks: 0 } }
-
-  repeat = period(a, b)
-  stop = min(end, from + repeat)
-  var time = from, reading = odometers(a, b, from), stride = 1, looks = 0
-  var next_legs = from  // Until then, they can't have got into formation.
-  while time < stop {
-    invariant time >= from and stride >= 1 and reading == readings(a, b, time)
-
-    // No millisecond that was skipped is outside the band.
-    invariant every earlier in from..time { band.holds_at(a, b, earlier) }
-
-    looks += 1
-    (mine, theirs) = (a.mark(time), b.mark(time))
-    if not band.holds(mine.squared_distance(theirs)) { return Scan { found: time, looks } }
-
-    apart = mine.minus(theirs)
-    var drift = odometers(a, b, time + stride) - reading
-    while stride > 1 and not stays_inside(apart, drift, band) {
-      looks += 1
-      stride /= 2
-      drift = odometers(a, b, time + stride) - reading
-    }
-
-    prove every later in time..time + stride { band.holds_at(a, b, later) } by {
-      if stride > 1 {
-        skipping_is_safe(
-          a,
-          b,
-          band,
-          Span.around(apart.x, drift),
-          Span.around(apart.y, drift),
-          time,
-          later,
-          time + stride,
-        )
-      }
-    }
-
-    var next = time + stride
-    reading += drift
-    if stays_inside(apart, 2 * drift, band) { stride *= 2 }
-    if time >= next_legs {
-      outlook = Outlook.of(a, b, band, time)
-      next_legs = outlook.end
-      if outlook.is_in_formation and next_legs > next {
-        next = next_legs
-        reading = odometers(a, b, next)
-      }
-    }
-
-    time = next
-  }
-
-  prove every later in from..end { band.holds_at(a, b, later) } by {
-    if stop < end { one_period_is_enough(a, b, band, from, repeat, later) }
-  }
-
-  Scan { found: none, looks }
+  is_in_step = (a.ahead - b.ahead) % a.route.lap == 0 and a.route == b.route
+  if is_in_step { 1 } else { common_lap(a.route.lap, b.route.lap) }
 }
 
-// When two skaters will both have finished their present legs. They're in formation if those begin
-// and end together, and are so alike that the skaters stay in the band, however fast they go.
-data Outlook { end: Int, is_in_formation: Bool }
+// Returns the shortest time that's a whole number of both laps.
+pub fn common_lap(first: Int, second: Int) -> Int {
+  require first > 0, second > 0
+  claim result > 0 and result % first == 0 and result % second == 0
 
-fn Outlook.of(a: Dancer, b: Dancer, band: Band, time: Int) -> Outlook {
-  claim if result.is_in_formation {
-    every later in time..result.end { band.holds_at(a, b, later) }
+  divisor = first.gcd(second)
+  first / divisor * second
+}
+
+// ---- Strides ----
+
+// How far a scan has got. The two skaters' odometers add up to `reading` at that time, and `stride`
+// is how many milliseconds to try next.
+type Walk { time: Int, reading: Int, stride: Int = 1 }
+
+fn Walk.new(a: Dancer, b: Dancer, time: Int) -> Walk {
+  claim result.time == time and result.follows(a, b)
+
+  Walk { time, reading: odometers(a, b, time) }
+}
+
+// Moves on by a stride for which the skaters, whose offset is now `apart`, stay in the band. It's
+// halved until it's safe, which adds to `looks` each time, and is then doubled for next time if
+// there's room to spare.
+inline fn Walk.take_stride(
+  edit self,
+  a: Dancer,
+  b: Dancer,
+  band: Band,
+  apart: Point,
+  edit looks: Int,
+) {
+  proved require @follows(a, b) and band.holds_at(a, b, @time)
+  proved require apart.x == offset(a, b, @time, :x) and apart.y == offset(a, b, @time, :y)
+  claim @follows(a, b) and @time > old @time
+  claim every later in old @time..@time { band.holds_at(a, b, later) }
+
+  var stride = @stride, drift = odometers(a, b, @time + stride) - @reading
+  while stride > 1 and not stays_inside(apart, drift, band) {
+    looks += 1
+    stride /= 2
+    drift = odometers(a, b, @time + stride) - @reading
   }
 
+  end = @time + stride
+  prove every later in @time..end { band.holds_at(a, b, later) } by {
+    if stride > 1 {
+      (across, down) = (Span.around(apart.x, drift), Span.around(apart.y, drift))
+      skipping_is_safe(a, b, band, across, down, @time, later, end)
+    }
+  }
+
+  if stays_inside(apart, 2 * drift, band) { stride *= 2 }
+  self = Walk { time: end, reading: @reading + drift, stride }
+}
+
+// Moves on to `time`, unless it's already that far.
+inline fn Walk.skip_to(edit self, a: Dancer, b: Dancer, time: Int) {
+  if time > @time {
+    self = Walk { time, reading: odometers(a, b, time), stride: @stride }
+  }
+}
+
+inline fn odometers(a: Dancer, b: Dancer, time: Int) -> Int {
+  claim result == readings(a, b, time)
+
+  a.odometer(time) + b.odometer(time)
+}
+
+// Returns whether an offset stays in the band, if its x and its y each change by at most `drift`.
+fn stays_inside(offset: Point, drift: Int, band: Band) -> Bool {
+  // More than the width of a pond is no use, and its square could overflow.
+  drift <= max_side * unit
+    and band.covers(Span.around(offset.x, drift), Span.around(offset.y, drift))
+}
+
+// ---- Formations ----
+
+// When both skaters will have finished the legs that were last compared. They can't get into
+// formation before then.
+type Formations { legs_end: Int }
+
+// Returns the end of the skaters' present legs if they skate those in formation, or else `time`.
+// That takes legs that begin and end together, and are so alike that the skaters stay in the band
+// however fast they go.
+inline fn Formations.last_until(edit self, a: Dancer, b: Dancer, band: Band, time: Int) -> Int {
+  claim every later in time..result { band.holds_at(a, b, later) }
+
+  if time < @legs_end { return time }
   (mine, theirs) = (a.leg(time), b.leg(time))
   end = time + max(mine.remaining, theirs.remaining)
-  if mine.duration != theirs.duration or mine.remaining != theirs.remaining {
-    return Outlook { end, is_in_formation: false }
-  }
+  @legs_end = end
+  if mine.duration != theirs.duration or mine.remaining != theirs.remaining { return time }
 
   (low, high) = mine.offsets_from(theirs)
   Point { x, y } = a.shift.minus(b.shift)
@@ -229,35 +290,5 @@ fn Outlook.of(a: Dancer, b: Dancer, band: Band, time: Int) -> Outlook {
     }
   }
 
-  Outlook { end, is_in_formation: band.covers(across, down) }
-}
-
-// Returns a time after which the offset between two skaters only repeats.
-fn period(a: Dancer, b: Dancer) -> Int {
-  claim is_period(a, b, result)
-
-  is_in_step = (a.ahead - b.ahead) % a.route.lap == 0 and a.route == b.route
-  if is_in_step { 1 } else { common_lap(a.route.lap, b.route.lap) }
-}
-
-fn odometers(a: Dancer, b: Dancer, time: Int) -> Int {
-  claim result == readings(a, b, time)
-
-  a.odometer(time) + b.odometer(time)
-}
-
-// Returns whether an offset stays in the band, if its x and its y each change by at most `drift`.
-fn stays_inside(offset: Point, drift: Int, band: Band) -> Bool {
-  // More than the width of a pond is no use, and its square could overflow.
-  drift <= max_side * unit
-    and band.covers(Span.around(offset.x, drift), Span.around(offset.y, drift))
-}
-
-// Returns the shortest time that's a whole number of both laps.
-pub fn common_lap(first: Int, second: Int) -> Int {
-  require first > 0, second > 0
-  claim result > 0 and result % first == 0 and result % second == 0
-
-  divisor = first.gcd(second)
-  first / divisor * second
+  if band.covers(across, down) { end } else { time }
 }

@@ -4,6 +4,10 @@ spec fn readings(a: Dancer, b: Dancer, time: Int) -> Int {
   a.route.reading(time + a.ahead) + b.route.reading(time + b.ahead)
 }
 
+spec fn Walk.follows(self, a: Dancer, b: Dancer) -> Bool {
+  @stride >= 1 and @reading == readings(a, b, @time)
+}
+
 spec fn Band.holds_all(self, across: Span, down: Span) -> Bool {
   least(across) * least(across) + least(down) * least(down) >= @low
     and most(across) * most(across) + most(down) * most(down) < @high
