@@ -1,5 +1,5 @@
 // A closed, smooth path through timed waypoints: a Catmull-Rom spline, in fixed point.
-part proofs/route
+part proofs/route, proofs/odometer, proofs/legs
 
 import ./geometry { Axis, Fraction, Point, between, unit }
 

@@ -1,3 +1,5 @@
+// Why a stride skips nothing, and why one period is enough. What this needs to know about a single
+// route is in proofs/route.stet.
 part of spacing
 
 spec fn readings(a: Dancer, b: Dancer, time: Int) -> Int {
