@@ -115,6 +115,7 @@ pub fn first_outside(a: Dancer, b: Dancer, band: Band, from: Int, end: Int) -> S
   stop = min(end, from + repeat)
   var walk = Walk.new(a, b, from), formations = Formations { legs_end: from }, looks = 0
   while walk.time < stop {
+    // The walk's reading is always the one for its time.
     invariant walk.time >= from and walk.follows(a, b)
 
     // No millisecond that was skipped is outside the band.
