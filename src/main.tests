@@ -86,6 +86,18 @@ test "build reports the timing, and where to stand each figure" with scenarios {
   })
 }
 
+const readme: Str = embed "../README.md"
+
+test "the dance that README.md begins with runs as shown" with scenarios {
+  // Its first indented blocks are the dance, the commands and the report.
+  shown = readme.cut_text("\n## ").0.lines().filter_map(line => line.strip_prefix("    "))
+  at = shown.find_where(line => line.starts_with("./pond ")) else panic("there's a command")
+  with_tool(() => {
+    write_file("first.pond", shown[..at - 1].join("\n"))
+    expect run_command(shown[at].trim_prefix("./pond ")) == printed(shown[at + 1..])
+  })
+}
+
 test "build writes the table that was planned" with scenarios {
   with_tool(() => {
     expect run_command("build moving --table t").exit_code == 0
